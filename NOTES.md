@@ -1,0 +1,21 @@
+# Notes
+
+## Open questions about the spec
+- **What does the sales system import?** The spec gives no format. The tables are plain CSV files.
+- **Can a band rise floor by floor?** Here a band is one flat amount, so a list that rises on every
+  floor gets a band for each floor.
+- **Does a sold apartment count when deciding that features always occur together?** Here it
+  doesn't, since that would let it influence the pattern.
+- **Should a likely typing error be corrected?** Here it's only pointed out. Its override keeps the
+  price as typed, since every listed price has to be reproduced.
+
+## Rules that always hold
+1. The tables and overrides give every apartment exactly its listed price.
+2. No floor is in two bands.
+3. A sold apartment keeps its contract price, whatever the tables say.
+4. Adding, removing or changing sold apartments never changes the tables.
+5. Features that always occur together share one premium, and are reported as inseparable.
+6. An apartment for sale has an override only if the tables miss its price, and a few odd prices
+   don't bend the pattern that the rest follow.
+7. A run never destroys the price list or anyone's other files, and never leaves a mix of old and
+   new tables.
