@@ -1,0 +1,17 @@
+// The price list, once it has been read.
+import ./money { Price }
+
+pub data Apartment {
+  floor: Int,
+  plan: Text,
+  features: List<Text> = [],
+  price: Price,  // If the apartment is sold, this is its contract price.
+  is_sold: Bool = false,
+}
+
+// Each apartment by its unit name, in the spreadsheet's order.
+pub type PriceList = Map<Text, Apartment>
+
+pub fn for_sale(list: PriceList) -> List<Apartment> {
+  list.values().filter(apartment => not apartment.is_sold)
+}

@@ -1,0 +1,33 @@
+// Tables together with the overrides that make them match a price list.
+import ./apartments { Apartment, PriceList }
+import ./money { Money }
+import ./tables { Tables }
+
+pub data Pricing { tables: Tables, overrides: Map<Text, Money> }
+
+// The price that the sales system would quote. An override replaces the whole price.
+pub fn Pricing.quote(self, unit: Str, apartment: Apartment) -> Money? {
+  @overrides.get(unit) else @tables.price(apartment)
+}
+
+// This holds for any tables, so a poor search can only cost extra overrides.
+pub fn with_overrides(take tables: Tables, list: PriceList) -> Pricing {
+  claim identical(result.tables, old tables)
+  claim every unit, apartment in list { result.quote(unit, apartment) == apartment.price }
+  claim every unit, apartment in list {
+    result.overrides.has(unit)
+      == (apartment.is_sold or result.tables.price(apartment) != apartment.price)
+  }
+
+  claim every unit, _ in result.overrides { list.has(unit) }
+
+  var overrides = Map<Text, Money>()
+  for unit, apartment in list {
+    // A contract price is fixed even if the tables match it today, since they may be edited later.
+    if apartment.is_sold or tables.price(apartment) != apartment.price {
+      overrides[unit] = apartment.price
+    }
+  }
+
+  Pricing { tables, overrides }
+}

@@ -1,0 +1,24 @@
+// The sales system's tables, and how it builds a price from them.
+import ./apartments { Apartment }
+import ./bands { Bands }
+import ./money { Money }
+
+// Several features in one row are inseparable, and their premium is charged once.
+pub data FeaturePremium { features: List<Text>, premium: Money }
+
+pub data Tables { bases: Map<Text, Money>, bands: Bands, extras: List<FeaturePremium> }
+
+// Returns none if the tables don't have the apartment's plan or floor.
+pub fn Tables.price(self, apartment: Apartment) -> Money? {
+  base = try @bases.get(apartment.plan)
+  floor_premium = try @bands.premium_at(apartment.floor)
+  base + floor_premium + @extras.sum(extra => extra.charge_for(apartment))
+}
+
+pub fn FeaturePremium.applies_to(self, apartment: Apartment) -> Bool {
+  @features.all(feature => apartment.features.has(feature))
+}
+
+fn FeaturePremium.charge_for(self, apartment: Apartment) -> Money {
+  if @applies_to(apartment) { @premium } else { 0 }
+}
