@@ -1,0 +1,86 @@
+// Finds what each of a spreadsheet's columns holds, from its heading.
+import unicode
+
+// Everything that has to be mended in a spreadsheet before it can be used.
+pub data Unreadable { problems: List<Text> }
+
+pub table Role | headings: Str {
+  unit         | "unit, apartment, apt, flat, unit no, unit number"
+  floor        | "floor, level, storey"
+  plan         | "plan, floor plan, floorplan, layout, type"
+  price        | "price, list price"
+  status       | "status, availability"
+  sold         | "sold"
+  contract     | "contract price"
+  features     | "features"
+}
+
+pub data Columns {
+  by_role: Map<Role, Int>,
+  feature_columns: List<(Int, Text)>,  // Each one's position and heading.
+  ignored: List<Text>,
+}
+
+// Case, underscores and extra spaces don't matter in a heading, a status or a feature.
+pub fn normalized(text: Str) -> Text {
+  unicode.name_key(text).replace("_", " ").words().list().join(" ")
+}
+
+// A column called "view" holds features, and so does each one that's in `feature_headings`.
+pub fn find(header: [Text], feature_headings: [Text]) -> Columns {
+  wanted = feature_headings.map(heading => normalized(heading))
+  var columns = Columns { by_role: Map(), feature_columns: [], ignored: [] }
+  var problems = List<Text>()
+  for position, written in header {
+    heading = normalized(written)
+    if wanted.has(heading) or heading == "view" {
+      if heading.is_empty() or heading.contains(";") {
+        problems.push("a feature's heading can't be blank or have a semicolon: \"{written}\"")
+      }
+
+      columns.feature_columns.push((position, heading))
+    } else if role_of(heading) is some(role) {
+      if columns.by_role.get(role) is some(other) {
+        problems.push("the columns \"{header[other]}\" and \"{written}\" mean the same thing")
+      }
+
+      columns.by_role[role] = position
+    } else if not heading.is_empty() {
+      columns.ignored.push(written)
+    }
+  }
+
+  for role in [Role.unit, Role.floor, Role.plan, Role.price] {
+    if not columns.by_role.has(role) {
+      problems.push("there's no {role.name} column (its heading may be: {role.headings})")
+    }
+  }
+
+  for heading in wanted {
+    if not columns.feature_columns.any(column => column.1 == heading) {
+      problems.push("there's no column for the feature \"{heading}\"")
+    }
+  }
+
+  if not problems.is_empty() { fail Unreadable { problems } }
+  columns
+}
+
+fn role_of(heading: Str) -> Role? {
+  for role in Role.all {
+    if role.headings.split(',').any(each => each.trim() == heading) { return role }
+  }
+
+  none
+}
+
+// A column that the spreadsheet doesn't have reads as blank.
+pub fn Columns.cell(self, row: [Text], role: Role) -> Str {
+  from row
+
+  if @by_role.get(role) is some(position) { unicode.trim(row[position]) } else { "" }
+}
+
+pub fn Columns.can_mark_sales(self) -> Bool {
+  @by_role.has(:status) or @by_role.has(:sold) or @by_role.has(:contract)
+}

@@ -1,0 +1,135 @@
+// Reads the sales gallery's spreadsheet. It refuses a cell that it would have to guess at.
+import csv
+import unicode
+import ./apartments { Apartment, PriceList }
+import ./columns { Columns, Unreadable, normalized }
+import ./money { Price }
+
+pub data Sheet { list: PriceList, columns: Columns }
+
+type BadRow { problem: Text }
+
+pub fn parse(text: Str, feature_headings: [Text] = []) -> Sheet {
+  rows = filled_rows(text) catch e { fail Unreadable { problems: ["{e}"] } }
+  (_, header) = rows.first() else fail Unreadable { problems: ["it's empty"] }
+  found = columns.find(header, feature_headings)
+
+  var list = PriceList(), first_lines = Map<Text, Int>(), problems = List<Text>()
+  for (line, row) in rows[1..] {
+    (unit, apartment) = parse_row(row, header.size, found) catch bad {
+      problems.push("line {line}: {bad.problem}")
+      continue
+    }
+
+    first_line = first_lines.get_or_insert(unicode.name_key(unit), line)
+    if first_line != line {
+      problems.push("line {line}: unit {unit} is also on line {first_line}")
+    }
+
+    list[unit] = apartment
+  }
+
+  if rows.size == 1 { problems.push("it has no apartments") }
+  if not problems.is_empty() { fail Unreadable { problems } }
+  Sheet { list, columns: found }
+}
+
+// Returns each row that isn't blank, with its line number.
+fn filled_rows(text: Str) -> List<(Int, List<Text>)> {
+  var reader = csv.reader(text, csv.guess_separator(text)), rows = List<(Int, List<Text>)>()
+  while reader.next() {
+    if not reader.row.all(cell => cell.is_blank()) { rows.push((reader.line, reader.row)) }
+  }
+
+  rows
+}
+
+fn parse_row(row: [Text], width: Int, found: Columns) -> (Text, Apartment) {
+  // A price with an unquoted comma spills into the next cell, and mustn't be read as its first
+  // part.
+  if row.size != width {
+    fail BadRow {
+      problem: "it has {row.size.with_noun("cell", "cells")}, but there are {width} headings",
+    }
+  }
+
+  unit = found.cell(row, :unit)
+  plan = found.cell(row, :plan)
+  if unit.is_empty() { fail BadRow { problem: "the unit is blank" } }
+  if plan.is_empty() { fail BadRow { problem: "the plan is blank" } }
+
+  floor = parse_floor(found.cell(row, :floor))
+  contract = found.cell(row, :contract)
+  is_sold = parse_sale(found.cell(row, :status), found.cell(row, :sold), contract)
+  price = parse_price(if contract.is_empty() { found.cell(row, :price) } else { contract })
+  (unit, Apartment { floor, plan, features: parse_features(row, found), price, is_sold })
+}
+
+fn parse_floor(cell: Str) -> Int {
+  if normalized(cell) is "g" | "ground" { return 0 }
+  cell.to_int() else fail BadRow { problem: "the floor \"{cell}\" isn't a whole number or G" }
+}
+
+fn parse_price(cell: Str) -> Price {
+  money.parse_price(cell) else fail BadRow {
+    problem: "the price \"{cell}\" isn't an amount like 650000 or 650,000.50, above 0 and up to "
+      + money.pretty(money.max_price),
+  }
+}
+
+table yes_or_no(word: Str) -> Bool? {
+  "yes" or "y" or "true" or "1" or "x" => true
+  "" or "no" or "n" or "false" or "0" or "-" or "none" or "n/a" => false
+  else                                 => none
+}
+
+table means_sold(status: Str) -> Bool? {
+  "sold" or "contracted" or "under contract" or "closed" or "settled" => true
+  "available" or "for sale" or "unsold" or "reserved" or "held" => false
+  else => none
+}
+
+// Any of the three cells may say whether it's sold, and those that aren't blank have to agree.
+fn parse_sale(status: Str, sold: Str, contract: Str) -> Bool {
+  var answers = List<Bool>()
+  if not status.is_empty() {
+    answers.push(means_sold(normalized(status))
+      else fail BadRow { problem: "the status \"{status}\" isn't known: write sold or available" })
+  }
+
+  if not sold.is_empty() {
+    answers.push(yes_or_no(normalized(sold))
+      else fail BadRow { problem: "the sold column has \"{sold}\": write yes or no" })
+  }
+
+  if not contract.is_empty() { answers.push(true) }
+  if answers.has(true) and answers.has(false) {
+    fail BadRow { problem: "one cell says that it's sold, and another that it isn't" }
+  }
+
+  answers.has(true)
+}
+
+fn parse_features(row: [Text], found: Columns) -> List<Text> {
+  var features = Set<Text>()
+  for word in words_in(found.cell(row, :features)) {
+    if yes_or_no(word) != false { features.add(word) }
+  }
+
+  for (position, heading) in found.feature_columns {
+    for word in words_in(row[position]) {
+      match yes_or_no(word) {
+        some(is_yes) => if is_yes { features.add(heading) }
+        none => features.add("{heading}: {word}")
+      }
+    }
+  }
+
+  features.keys().sorted()
+}
+
+const feature_separators = ascii_set(";,|\n")
+
+fn words_in(cell: Str) -> List<Text> {
+  cell.split_in(feature_separators).map(word => normalized(word))
+}

@@ -1,0 +1,73 @@
+fn problems_in(text: Str, feature_headings: [Text] = []) -> List<Text> {
+  _ = parse(text, feature_headings) catch e { return e.problems }
+  []
+}
+
+test "reads a spreadsheet's export" {
+  sheet = parse(
+    "\u{feff}Apartment,Level,Floor_Plan, List Price ,Features,Notes\r\n"
+      + "G01,G,Studio,\"$650,000\",\"Sea  View; corner, sea view\",hi\r\n,,,,,\r\n"
+      + "B1,-1,2B,700000.50,none,\r\n"
+  )
+
+  expect sheet.list.keys() == ["G01", "B1"]
+  expect sheet.list.values() == [
+    Apartment { floor: 0, plan: "Studio", features: ["corner", "sea view"], price: 650_000 },
+    Apartment { floor: -1, plan: "2B", price: 700_000.50 },
+  ]
+  expect sheet.columns.ignored == ["Notes"] and not sheet.columns.can_mark_sales()
+}
+
+test "features may have columns of their own" {
+  sheet = parse("unit;floor;plan;price;View;Balcony\n1;1;A;5;Sea;Y\n2;1;A;5;-;no", ["balcony"])
+  expect sheet.list["1"].features == ["balcony", "view: sea"]
+  expect sheet.list["2"].features.is_empty()
+}
+
+test "a sold apartment's price is its contract price" {
+  sheet = parse(
+    "unit,floor,plan,price,status,sold,contract price\n"
+      + "1,1,A,500,Sold,,480\n2,1,A,500,,yes,\n3,1,A,,,,470\n4,1,A,500,reserved,no,\n5,1,A,500,,,"
+  )
+
+  expect sheet.list.values().map(each => (each.is_sold, money.plain(each.price)))
+    == [(true, "480"), (true, "500"), (true, "470"), (false, "500"), (false, "500")]
+}
+
+test "every bad row is reported, with its line" {
+  expect problems_in(
+    "unit,floor,plan,price,status,contract price\n1a,1,A,5,,\n1A,1,A,5,,\n,1,A,5,,\n4,PH,A,5,,\n"
+      + "5,1,,5,,\n6,1,A,650,000,,\n7,1,A,5,sodl,\n8,1,A,5,available,4\n9,1,A,POA,,"
+  )
+    == [
+      "line 3: unit 1A is also on line 2",
+      "line 4: the unit is blank",
+      "line 5: the floor \"PH\" isn't a whole number or G",
+      "line 6: the plan is blank",
+      "line 7: it has 7 cells, but there are 6 headings",
+      "line 8: the status \"sodl\" isn't known: write sold or available",
+      "line 9: one cell says that it's sold, and another that it isn't",
+      "line 10: the price \"POA\" isn't an amount like 650000 or 650,000.50, above 0 and up to "
+        + "10,000,000,000,000",
+    ]
+}
+
+test "a file without the right headings or any apartments is refused" {
+  expect problems_in("") == ["it's empty"]
+  expect problems_in("unit,floor,plan,price\n") == ["it has no apartments"]
+  expect problems_in("unit,floor,plan,price\n\"1,1,A,5").size == 1
+  expect problems_in("unit,floor,level,plan,a;b", ["deck", "a;b"]) == [
+    "the columns \"floor\" and \"level\" mean the same thing",
+    "a feature's heading can't be blank or have a semicolon: \"a;b\"",
+    "there's no price column (its heading may be: price, list price)",
+    "there's no column for the feature \"deck\"",
+  ]
+}
+
+test "damaged input is read or refused, and never panics" (position: u16, new_char: Char?) {
+  var chars =
+    "unit,floor,plan,price,status,view\n1,G,A,\"$5,000.5\",sold,sea\n2,2,B,6,,y".char_list()
+  index = Int(position) % chars.size
+  if new_char is some(char) { chars[index] = char } else { chars.truncate(index) }
+  _ = problems_in(chars.map(char => "{char}").join(""))
+}
