@@ -1,0 +1,40 @@
+// Finds the pattern behind a price list.
+import random
+import ./apartments { Apartment, PriceList }
+import ./compare
+import ./model { Model }
+import ./pricing { Pricing }
+import ./tables { Tables }
+
+pub fn recast(list: PriceList) -> Pricing {
+  claim every unit, apartment in list { result.quote(unit, apartment) == apartment.price }
+  claim every unit, apartment in list {
+    if apartment.is_sold { result.overrides.get(unit) == apartment.price }
+  }
+
+  claim every unit, apartment in list {
+    if not apartment.is_sold {
+      result.overrides.has(unit) == (result.tables.price(apartment) != apartment.price)
+    }
+  }
+
+  claim identical(result.tables, find_tables(apartments.for_sale(list)))
+
+  pricing.with_overrides(find_tables(apartments.for_sale(list)), list)
+}
+
+// Two lists that differ only in their sold apartments get the same tables.
+pub proof fn sold_apartments_have_no_influence(a: PriceList, b: PriceList) {
+  require identical(
+    a.values().filter(each => not each.is_sold),
+    b.values().filter(each => not each.is_sold),
+  )
+
+  claim identical(recast(a).tables, recast(b).tables)
+}
+
+fn find_tables(for_sale: [Apartment]) -> Tables {
+  model = Model.new(for_sale)
+  var rng = random.new(0)  // A fixed seed gives the same list the same tables on every run.
+  model.tables(compare.estimate(model, edit rng))
+}

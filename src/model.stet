@@ -1,0 +1,90 @@
+// States a price list as equations. The unknowns are each plan's base, each floor's premium and
+// each feature group's premium. The lowest floor has no unknown, since its premium is 0 by
+// definition.
+import ./apartments { Apartment }
+import ./bands { Bands }
+import ./features
+import ./linear { Equation }
+import ./modular { Residue }
+import ./money { Money }
+import ./tables { FeaturePremium, Tables }
+
+pub type Model {
+  pub readonly apartments: List<Apartment>,
+  plans: List<Text>,
+  floors: List<Int>,
+  groups: List<List<Text>>,
+  // Amounts count in whole currency units if every price does, so that none is given cents.
+  cents_per_unit: Int,
+}
+
+pub fn Model.new(for_sale: [Apartment]) -> Model {
+  // Sorting keeps the order of the spreadsheet's rows from deciding any tie.
+  sorted = for_sale.sorted_by(each => (each.floor, each.plan, each.features, each.price))
+  Model {
+    apartments: sorted,
+    plans: Set.of(sorted.map(each => each.plan)).keys().sorted(),
+    floors: Set.of(sorted.map(each => each.floor)).keys(),
+    groups: features.groups(sorted),
+    cents_per_unit: if sorted.all(each => each.price.units % 100 == 0) { 100 } else { 1 },
+  }
+}
+
+pub fn Model.unknowns(self) -> Size { @group_unknown(@groups.size) }
+
+fn Model.floor_unknowns(self, floor_index: Int) -> List<Int> {
+  if floor_index == 0 { [] } else { [@plans.size + floor_index - 1] }
+}
+
+fn Model.group_unknown(self, group_index: Int) -> Int {
+  @plans.size + max(@floors.size - 1, 0) + group_index
+}
+
+// For each apartment: its base and premiums add up to its price.
+pub fn Model.price_equations(self) -> List<Equation> {
+  @apartments.map(apartment => {
+    var plus = @floor_unknowns(@floors.partition_point(floor => floor < apartment.floor))
+    plus.push(@plans.partition_point(plan => plan < apartment.plan))
+    for index, group in @groups {
+      if apartment.features.has(group[0]) { plus.push(@group_unknown(index)) }
+    }
+
+    Equation { plus, target: modular.of(apartment.price.units / @cents_per_unit) }
+  })
+}
+
+// For each floor but the lowest: it's in the same band as the floor below.
+pub fn Model.same_band_equations(self) -> List<Equation> {
+  List.filled_by(max(@floors.size - 1, 0), below => Equation {
+    plus: @floor_unknowns(below + 1),
+    minus: @floor_unknowns(below),
+  })
+}
+
+// For each feature group: it costs nothing.
+pub fn Model.no_premium_equations(self) -> List<Equation> {
+  List.filled_by(@groups.size, index => Equation { plus: [@group_unknown(index)] })
+}
+
+// An amount beyond twice the top price is either absurd or a fraction in disguise.
+pub fn Model.largest_amount(self) -> Int {
+  2 * (@apartments.map(each => each.price.units).max() else 0) / @cents_per_unit
+}
+
+pub fn Model.tables(self, values: [Residue]) -> Tables {
+  claim result.extras.map(extra => extra.features) == @groups
+
+  amounts = values.map(value => Money.units(modular.to_int(value) * @cents_per_unit))
+  var bases = Map<Text, Money>(), floor_bands = Bands.new()
+  for index, plan in @plans { bases[plan] = amounts[index] }
+  for index, floor in @floors {
+    floor_bands.add_floor(floor, @floor_unknowns(index).sum(unknown => amounts[unknown]))
+  }
+
+  extras = List.filled_by(@groups.size, index => FeaturePremium {
+    features: @groups[index],
+    premium: amounts[@group_unknown(index)],
+  })
+
+  Tables { bases, bands: floor_bands, extras }
+}

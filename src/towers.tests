@@ -1,0 +1,88 @@
+// Builds price lists from known tables, for the tests.
+import random
+import ./apartments { Apartment, PriceList }
+import ./bands { Bands }
+import ./money { Money }
+import ./sheet
+import ./tables { FeaturePremium, Tables }
+
+// Rows are "floor,plan,features,price", with ",sold" after any that are sold. Units count from 1.
+pub fn list_of(rows: [Text]) -> PriceList {
+  var text = "unit,floor,plan,features,price,status\n"
+  for index, row in rows {
+    text.add("{index + 1},{row}{if row.ends_with(",sold") { "" } else { "," }}\n")
+  }
+
+  sheet.parse(text).list
+}
+
+// The tables on one line, as in "A=500 | 1..4=0 5..9=20 | corner+sea=7".
+pub fn summary(tables: Tables) -> Text {
+  [
+    tables.bases.map((plan, base) => "{plan}={money.plain(base)}").join(" "),
+    tables.bands.list.map(band => "{band.from}..{band.to}={money.plain(band.premium)}").join(" "),
+    tables.extras.map(row => "{row.features.join("+")}={money.plain(row.premium)}").join(" "),
+  ].join(" | ").trim()
+}
+
+pub data Shape {
+  floors: Int,
+  stacks: Int,
+  plans: Int,
+  stack_features: Int = 0,  // Each of these belongs to some stacks, from a certain floor up.
+  scattered_features: Int = 0,
+  band_height: Int = 5,  // on average
+  percent_odd: Int = 0,
+  percent_sold: Int = 0,
+}
+
+pub data Tower { list: PriceList, tables: Tables }
+
+pub fn build(shape: Shape, seed: Int) -> Tower {
+  var rng = random.new(seed), list = PriceList()
+  tables = random_tables(shape, edit rng)
+  for stack in 0..shape.stacks {
+    first_floors = List.filled_by(shape.stack_features, _ => rng.below(shape.floors * 2) - 5)
+    for floor in 1..=shape.floors {
+      var apartment = Apartment { floor, plan: "P{stack % shape.plans}", price: 1 }
+      for index, extra in tables.extras {
+        has = if first_floors.get(index) is some(first) { floor >= first } else { rng.chance(0.3) }
+        if has { apartment.features.extend(extra.features) }
+      }
+
+      apartment.price = tables.price(apartment) else panic("the tables cover the tower")
+      apartment.is_sold = rng.below(100) < shape.percent_sold
+      if apartment.is_sold or rng.below(100) < shape.percent_odd {
+        apartment.price = odd_price(apartment.price, edit rng)
+      }
+
+      list["{floor}-{stack}"] = apartment
+    }
+  }
+
+  Tower { list, tables }
+}
+
+fn random_tables(shape: Shape, edit rng: random.Rng) -> Tables {
+  var bases = Map<Text, Money>(), bands = Bands.new(), premium: Money = 0
+  for plan in 0..shape.plans { bases["P{plan}"] = Money(rng.between(400, 1500) * 1000) }
+  for floor in 1..=shape.floors {
+    bands.add_floor(floor, premium)
+    if rng.below(shape.band_height) == 0 { premium += Money(rng.between(1, 8) * 2500) }
+  }
+
+  extras = List.filled_by(shape.stack_features + shape.scattered_features, index => FeaturePremium {
+    features: ["f{index}"],
+    premium: Money(rng.between(1, 60) * 1000),
+  })
+
+  Tables { bases, bands, extras }
+}
+
+fn odd_price(price: Money, edit rng: random.Rng) -> Money {
+  match rng.below(5) {
+    0 => price * 10
+    1 => price - Money(rng.between(1, 90) * 1000)
+    else => price + Money(rng.between(1, 90) * 1000)
+  }
+}
