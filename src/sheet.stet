@@ -13,10 +13,11 @@ pub fn parse(text: Str, feature_headings: [Text] = []) -> Sheet {
   rows = filled_rows(text) catch e { fail Unreadable { problems: ["{e}"] } }
   (_, header) = rows.first() else fail Unreadable { problems: ["it's empty"] }
   found = columns.find(header, feature_headings)
+  flag_columns = find_flag_columns(rows[1..], header.size, found)
 
   var list = PriceList(), first_lines = Map<Text, Int>(), problems = List<Text>()
   for (line, row) in rows[1..] {
-    (unit, apartment) = parse_row(row, header.size, found) catch bad {
+    (unit, apartment) = parse_row(row, header.size, found, flag_columns) catch bad {
       problems.push("line {line}: {bad.problem}")
       continue
     }
@@ -44,7 +45,7 @@ fn filled_rows(text: Str) -> List<(Int, List<Text>)> {
   rows
 }
 
-fn parse_row(row: [Text], width: Int, found: Columns) -> (Text, Apartment) {
+fn parse_row(row: [Text], width: Int, found: Columns, flag_columns: Set<Int>) -> (Text, Apartment) {
   // A price with an unquoted comma spills into the next cell, and mustn't be read as its first
   // part.
   if row.size != width {
@@ -60,9 +61,9 @@ fn parse_row(row: [Text], width: Int, found: Columns) -> (Text, Apartment) {
 
   floor = parse_floor(found.cell(row, :floor))
   contract = found.cell(row, :contract)
-  is_sold = parse_sale(found.cell(row, :status), found.cell(row, :sold), contract)
   price = parse_price(if contract.is_empty() { found.cell(row, :price) } else { contract })
-  (unit, Apartment { floor, plan, features: parse_features(row, found), price, is_sold })
+  features = parse_features(row, found, flag_columns)
+  (unit, Apartment { floor, plan, features, price, is_sold: is_sold(row, found) })
 }
 
 fn parse_floor(cell: Str) -> Int {
@@ -110,18 +111,32 @@ fn parse_sale(status: Str, sold: Str, contract: Str) -> Bool {
   answers.has(true)
 }
 
-fn parse_features(row: [Text], found: Columns) -> List<Text> {
-  var features = Set<Text>()
-  for word in words_in(found.cell(row, :features)) {
-    if yes_or_no(word) != false { features.add(word) }
+fn is_sold(row: [Text], found: Columns) -> Bool {
+  parse_sale(found.cell(row, :status), found.cell(row, :sold), found.cell(row, :contract))
+}
+
+// The feature columns that hold only yes or no. In any other, N may well be north. Sold rows have
+// no say, or they could rename the features in the tables.
+fn find_flag_columns(rows: [(Int, List<Text>)], width: Int, found: Columns) -> Set<Int> {
+  var flags = Set.of(found.feature_columns.map(column => column.0))
+  for (_, row) in rows {
+    // A bad row is reported when it's parsed.
+    if row.size != width or (is_sold(row, found) catch _ { true }) { continue }
+    flags.retain(position => yes_or_no(normalized(row[position])) is not none)
   }
 
+  flags
+}
+
+fn means_nothing(word: Str) -> Bool { word is "" | "no" | "none" | "n/a" | "-" | "0" }
+
+fn parse_features(row: [Text], found: Columns, flag_columns: Set<Int>) -> List<Text> {
+  var features = Set.of(words_in(found.cell(row, :features)))
   for (position, heading) in found.feature_columns {
-    for word in words_in(row[position]) {
-      match yes_or_no(word) {
-        some(is_yes) => if is_yes { features.add(heading) }
-        none => features.add("{heading}: {word}")
-      }
+    if not flag_columns.has(position) {
+      for word in words_in(row[position]) { features.add("{heading}: {word}") }
+    } else if yes_or_no(normalized(row[position])) == true {
+      features.add(heading)
     }
   }
 
@@ -131,5 +146,7 @@ fn parse_features(row: [Text], found: Columns) -> List<Text> {
 const feature_separators = ascii_set(";,|\n")
 
 fn words_in(cell: Str) -> List<Text> {
-  cell.split_in(feature_separators).map(word => normalized(word))
+  cell.split_in(feature_separators)
+    .map(word => normalized(word))
+    .filter(word => not means_nothing(word))
 }

@@ -24,6 +24,17 @@ test "features may have columns of their own" {
   expect sheet.list["2"].features.is_empty()
 }
 
+test "N is no only in a column where every apartment for sale has yes or no" {
+  sheet = parse(
+    "unit,floor,plan,price,sold,features,view,deck\n"
+      + "1,1,A,5,,N,N,N\n2,1,A,5,,,S,Y\n3,1,A,5,y,,S,big",
+    ["deck"],
+  )
+
+  expect sheet.list["1"].features == ["n", "view: n"]
+  expect sheet.list["2"].features == ["deck", "view: s"]
+}
+
 test "a sold apartment's price is its contract price" {
   sheet = parse(
     "unit,floor,plan,price,status,sold,contract price\n"
