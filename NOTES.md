@@ -19,3 +19,13 @@
    don't bend the pattern that the rest follow.
 7. A run never destroys the price list or anyone's other files, and never leaves a mix of old and
    new tables.
+
+## Other rules
+- Of the tables that it finds, it takes the simplest. An exception counts 30, a band that rises 20,
+  one that drops 35, a premium 10 and a discount 22. An exception counts only 8 if its price is over
+  five times its plan's median, or under a fifth of it.
+- The same list always gives the same tables, in whatever order its rows are.
+- If every price is a whole amount, so is every base and premium.
+- Bands run from the lowest floor with something for sale to the highest. A floor between them with
+  nothing for sale joins the band below.
+- Plans and features that only sold apartments have aren't in the tables.

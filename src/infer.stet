@@ -4,6 +4,7 @@ import ./apartments { Apartment, PriceList }
 import ./compare
 import ./model { Model }
 import ./pricing { Pricing }
+import ./simplify { Search }
 import ./tables { Tables }
 
 pub fn recast(list: PriceList) -> Pricing {
@@ -33,8 +34,18 @@ pub proof fn sold_apartments_have_no_influence(a: PriceList, b: PriceList) {
   claim identical(recast(a).tables, recast(b).tables)
 }
 
+// The search can end at tables that aren't the simplest, so it's run from several estimates.
+const attempts = 6
+
 fn find_tables(for_sale: [Apartment]) -> Tables {
   model = Model.new(for_sale)
-  var rng = random.new(0)  // A fixed seed gives the same list the same tables on every run.
-  model.tables(compare.estimate(model, edit rng))
+  search = Search.new(model)
+  results = List.filled_by(attempts, attempt => {
+    var rng = random.new(attempt)  // Fixed seeds give a list the same tables on every run.
+    var values = compare.estimate(model, edit rng)
+    search.improve(edit values, edit rng)
+    values
+  })
+
+  model.tables(results.min_by(values => search.cost(values)) else panic("there was an attempt"))
 }

@@ -53,3 +53,75 @@ test "any list is reproduced exactly" (list: PriceList) {
   pricing = recast(list)
   for unit, apartment in list { expect pricing.quote(unit, apartment) == apartment.price }
 }
+
+test "one odd price on a floor is an exception, but two that agree make a band" {
+  expect found(["1,A,,500", "2,A,,500", "3,A,,508", "4,A,,500", "5,A,,500"])
+    == ("A=500 | 1..5=0 |", "3")
+  expect found(["1,A,,500", "2,A,,500", "3,A,,508", "3,A,,508", "4,A,,500", "5,A,,500"])
+    == ("A=500 | 1..2=0 3..3=8 4..5=0 |", "")
+}
+
+test "a list that rises on every floor gets a band for each" {
+  expect found(["1,A,,500", "2,A,,502", "3,A,,504", "4,A,,506"])
+    == ("A=500 | 1..1=0 2..2=2 3..3=4 4..4=6 |", "")
+}
+
+test "a stray digit doesn't become a base, a band or a premium" {
+  expect found(["1,A,,500", "1,A,,500", "2,A,,5000"]) == ("A=500 | 1..2=0 |", "3")
+  expect found(["1,A,,500", "1,A,,500", "1,A,deck,5000"]) == ("A=500 | 1..1=0 | deck=0", "3")
+  expect found(["1,A,,500", "1,A,,500", "1,B,,700", "1,B,,{each(70, 7000)}"])
+    == ("A=500 B=700 | 1..1=0 |", "4")
+}
+
+test "the cheapest aspect is the one without a premium" {
+  expect found(["1,A,n,500", "1,A,e,510", "1,A,s,510", "1,A,w,520"])
+    == ("A=500 | 1..1=0 | e=10 n=0 s=10 w=20", "")
+}
+
+test "a penthouse's price goes in its base, with what only it has" {
+  expect found(["1,A,,500", "2,A,,510", "3,PH,pool,4000"])
+    == ("A=500 PH=3990 | 1..1=0 2..3=10 | pool=0", "")
+}
+
+test "a feature may lower the price" {
+  expect found(["1,A,,500", "1,A,by lift,490"]) == ("A=500 | 1..1=0 | by lift=-10", "")
+}
+
+test "amounts stay whole when only fractions would fit every price" {
+  pricing = recast(list_of(["1,A,,500", "1,A,a;b,501", "1,A,b;c,501", "1,A,a;c,501"]))
+  expect pricing.overrides.size == 1
+  expect pricing.tables.extras.all(extra => extra.premium.units % 100 == 0)
+}
+
+// The costs that NOTES.md gives, worked out from the finished tables.
+fn complexity(tables: Tables, list: PriceList) -> Int {
+  var total = 0
+  for apartment in apartments.for_sale(list) {
+    expected = tables.price(apartment) else panic("the tables cover what's for sale")
+    if apartment.price != expected {
+      total += if apartment.price > expected * 5 { 8 } else { 30 }
+    }
+  }
+
+  bands = tables.bands.list
+  for i in 1..bands.size {
+    total += if bands[i].premium > bands[i - 1].premium { 20 } else { 35 }
+  }
+
+  total
+    + tables.extras.sum(row => if row.premium > 0 { 10 } else if row.premium < 0 { 22 } else { 0 })
+}
+
+const hard_shapes: List<Shape> = [
+  Shape { floors: 30, stacks: 8, plans: 5, stack_features: 4, percent_odd: 8, percent_sold: 30 },
+  Shape { floors: 20, stacks: 6, plans: 6, stack_features: 5, percent_odd: 10, percent_sold: 60 },
+  Shape { floors: 30, stacks: 6, plans: 3, stack_features: 3, band_height: 1, percent_odd: 15 },
+  Shape { floors: 25, stacks: 8, plans: 4, stack_features: 2, percent_odd: 35 },
+  Shape { floors: 30, stacks: 8, plans: 6, scattered_features: 10, percent_odd: 10 },
+  Shape { floors: 30, stacks: 2, plans: 2, stack_features: 1, percent_odd: 10, percent_sold: 20 },
+]
+
+test "the tables are at least as simple as those that a hard list was built from" {
+  tower = towers.build(hard_shapes[each(0..hard_shapes.size)], each(0..15))
+  expect complexity(recast(tower.list).tables, tower.list) <= complexity(tower.tables, tower.list)
+}

@@ -1,0 +1,147 @@
+// Turns an estimate into the simplest account of the list that it can find. Every exception, new
+// band and premium has a cost, and the amounts are moved for as long as that lowers the total.
+import random
+import ./apartments { Apartment }
+import ./linear { Equation, Solver, Vector }
+import ./model { Model }
+import ./modular { Residue }
+
+// An equation that we'd like to hold, and what it costs if its left side is too high or too low.
+data Goal { equation: Equation, if_over: Int, if_under: Int }
+
+// A floor that stands out from those on both sides starts two bands, one of which is a drop, for
+// 55. So one odd price there is an exception, for 30, but two that agree make a band.
+const exception_cost = 30
+const rise_cost = 20
+const drop_cost = 35
+const premium_cost = 10
+
+// This is over twice a premium, so the cheapest of several aspects is the one that costs nothing.
+const discount_cost = 22
+
+// This is less than anything else, so a price with a stray digit doesn't earn a band or a premium.
+const out_of_scale_cost = 8
+
+// The search ends after this many rounds in a row that find nothing better.
+const patience = 6
+const distances_tried = 8
+
+pub type Search { goals: List<Goal>, largest_amount: Int }
+
+pub fn Search.new(model: Model) -> Search {
+  typical = typical_prices(model.apartments)
+  var goals = List<Goal>()
+  for index, equation in model.price_equations() {
+    apartment = model.apartments[index]
+    is_wild = is_out_of_scale(apartment.price.units, typical[apartment.plan])
+    cost = if is_wild { out_of_scale_cost } else { exception_cost }
+    goals.push(Goal { equation, if_over: cost, if_under: cost })
+  }
+
+  for equation in model.same_band_equations() {
+    goals.push(Goal { equation, if_over: rise_cost, if_under: drop_cost })
+  }
+
+  for equation in model.no_premium_equations() {
+    goals.push(Goal { equation, if_over: premium_cost, if_under: discount_cost })
+  }
+
+  Search { goals, largest_amount: model.largest_amount() }
+}
+
+fn is_out_of_scale(price: Int, typical: Int) -> Bool { price > typical * 5 or typical > price * 5 }
+
+// Each plan's median price. Of two middle prices it takes the one that's nearer the whole tower's,
+// since a plan may have just two apartments, one of which is mistyped.
+fn typical_prices(apartments: [Apartment]) -> Map<Text, Int> {
+  var typical = Map<Text, Int>()
+  if apartments.is_empty() { return typical }
+  (overall, _) = middle_prices(apartments)
+  for plan, alike in apartments.group_by(each => each.plan) {
+    (low, high) = middle_prices(alike)
+    is_low_nearer = i128(low) * i128(high) >= i128(overall) * i128(overall)
+    typical[plan] = if is_low_nearer { low } else { high }
+  }
+
+  typical
+}
+
+fn middle_prices(apartments: [Apartment]) -> (Int, Int) {
+  prices = apartments.map(each => each.price.units).sorted()
+  (prices[(prices.size - 1) / 2], prices[prices.size / 2])
+}
+
+fn Goal.cost(self, shortfall: Residue) -> Int {
+  if shortfall == 0 { 0 } else if modular.to_int(shortfall) > 0 { @if_under } else { @if_over }
+}
+
+pub fn Search.cost(self, values: Vector) -> Int {
+  @goals.sum(goal => goal.cost(goal.equation.shortfall(values)))
+}
+
+pub fn Search.improve(self, edit values: Vector, edit rng: random.Rng) {
+  var idle_rounds = 0
+  while idle_rounds < patience {
+    idle_rounds += 1
+    for direction in @directions(values, edit rng) {
+      distance = @best_distance(values, direction) else continue
+      linear.advance(edit values, direction, distance)
+      idle_rounds = 0
+    }
+  }
+}
+
+// Picks at random just enough of the goals that are met to fix the amounts, and returns the ways
+// to give up one of those and keep the rest. Such a move changes every amount that depends on it.
+fn Search.directions(self, values: Vector, edit rng: random.Rng) -> List<Vector> {
+  var met = @goals.filter(goal => goal.equation.shortfall(values) == 0)
+  rng.shuffle(edit met)
+
+  // With the cheap goals first, whole bands move. Otherwise it's mostly single floors.
+  if rng.chance(0.5) { met.sort_by(goal => goal.if_over) }
+
+  var solver = Solver.new(values.size)
+  for goal in met { solver.accept(goal.equation) }
+  solver.free + solver.releases
+}
+
+// Returns how far to move in this direction, or none if nothing there is better.
+fn Search.best_distance(self, values: Vector, direction: Vector) -> Residue? {
+  // Each goal that the move affects is met at exactly one distance.
+  var affected = List<(Int, Residue, Residue)>(), savings = Map<Residue, Int>()
+  var at_stake = 0, current_cost = 0
+  for index, goal in @goals {
+    slope = goal.equation.total(direction)
+    if slope == 0 { continue }
+    shortfall = goal.equation.shortfall(values)
+    affected.push((index, shortfall, slope))
+    least = min(goal.if_over, goal.if_under)
+    savings.get_or_insert(modular.divide(shortfall, slope), 0) += least
+    at_stake += least
+    current_cost += goal.cost(shortfall)
+  }
+
+  promising = savings.entry_list()
+    .filter(entry => entry.key != 0 and at_stake - entry.value < current_cost)
+    .sorted_by(entry => -entry.value)
+
+  var best: Residue? = none, best_cost = current_cost
+  for entry in promising.first_items(distances_tried) {
+    distance = entry.key
+    cost = affected.sum(((index, shortfall, slope)) => {
+      @goals[index].cost(modular.subtract(shortfall, modular.multiply(slope, distance)))
+    })
+
+    if cost < best_cost and @stays_in_range(values, direction, distance) {
+      best = distance
+      best_cost = cost
+    }
+  }
+
+  best
+}
+
+fn Search.stays_in_range(self, take values: Vector, direction: Vector, distance: Residue) -> Bool {
+  linear.advance(edit values, direction, distance)
+  values.all(value => modular.to_int(value).abs() <= @largest_amount)
+}
