@@ -26,8 +26,7 @@ pub fn estimate(model: Model, edit rng: random.Rng) -> Vector {
     }
   }
 
-  largest = model.largest_amount()
-  solver.values.map(value => if modular.to_int(value).abs() <= largest { value } else { 0 })
+  model.without_absurd_amounts(solver.values)
 }
 
 // Besides the pairs, each price votes by itself, and so does the simplest guess at each premium.

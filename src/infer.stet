@@ -4,6 +4,7 @@ import ./apartments { Apartment, PriceList }
 import ./compare
 import ./model { Model }
 import ./pricing { Pricing }
+import ./rough_fit
 import ./simplify { Search }
 import ./tables { Tables }
 
@@ -35,6 +36,7 @@ pub proof fn sold_apartments_have_no_influence(a: PriceList, b: PriceList) {
 }
 
 // The search can end at tables that aren't the simplest, so it's run from several estimates.
+// The last is a rough fit, which works where there are too few similar apartments to compare.
 const attempts = 6
 
 fn find_tables(for_sale: [Apartment]) -> Tables {
@@ -42,7 +44,8 @@ fn find_tables(for_sale: [Apartment]) -> Tables {
   search = Search.new(model)
   results = List.filled_by(attempts, attempt => {
     var rng = random.new(attempt)  // Fixed seeds give a list the same tables on every run.
-    var values = compare.estimate(model, edit rng)
+    is_last = attempt == attempts - 1
+    var values = if is_last { rough_fit.estimate(model) } else { compare.estimate(model, edit rng) }
     search.improve(edit values, edit rng)
     values
   })

@@ -118,10 +118,13 @@ const hard_shapes: List<Shape> = [
   Shape { floors: 30, stacks: 6, plans: 3, stack_features: 3, band_height: 1, percent_odd: 15 },
   Shape { floors: 25, stacks: 8, plans: 4, stack_features: 2, percent_odd: 35 },
   Shape { floors: 30, stacks: 8, plans: 6, scattered_features: 10, percent_odd: 10 },
+  Shape { floors: 30, stacks: 8, plans: 6, scattered_features: 20, percent_odd: 10 },
+  Shape { floors: 30, stacks: 6, plans: 4, scattered_features: 12, band_height: 1 },
   Shape { floors: 30, stacks: 2, plans: 2, stack_features: 1, percent_odd: 10, percent_sold: 20 },
 ]
 
 test "the tables are at least as simple as those that a hard list was built from" {
+  set_time_limit(120s)
   tower = towers.build(hard_shapes[each(0..hard_shapes.size)], each(0..15))
   expect complexity(recast(tower.list).tables, tower.list) <= complexity(tower.tables, tower.list)
 }

@@ -71,6 +71,11 @@ pub fn Model.largest_amount(self) -> Int {
   2 * (@apartments.map(each => each.price.units).max() else 0) / @cents_per_unit
 }
 
+pub fn Model.without_absurd_amounts(self, values: [Residue]) -> List<Residue> {
+  largest = @largest_amount()
+  values.map(value => if modular.to_int(value).abs() <= largest { value } else { 0 })
+}
+
 pub fn Model.tables(self, values: [Residue]) -> Tables {
   claim result.extras.map(extra => extra.features) == @groups
 
