@@ -141,7 +141,8 @@ fn Search.best_distance(self, values: Vector, direction: Vector) -> Residue? {
   best
 }
 
-fn Search.stays_in_range(self, take values: Vector, direction: Vector, distance: Residue) -> Bool {
-  linear.advance(edit values, direction, distance)
-  values.all(value => modular.to_int(value).abs() <= @largest_amount)
+fn Search.stays_in_range(self, values: Vector, direction: Vector, distance: Residue) -> Bool {
+  var moved = copy values
+  linear.advance(edit moved, direction, distance)
+  moved.all(value => modular.to_int(value).abs() <= @largest_amount)
 }

@@ -1,0 +1,37 @@
+// Saves the results as one folder, which appears whole or not at all.
+import error
+import file_trees
+import io
+import system
+import ./export { File }
+
+pub fn save(input: Path, folder: Path, files: [File], may_replace: Bool) {
+  if io.is_within(input, folder) {
+    fail error.other("the folder holds the price list; choose another folder")
+  }
+
+  names = io.list_names(folder) catch io.Error { reason: :missing, .. } { [] }
+
+  // Replacing a folder removes all that's in it.
+  for name in names {
+    is_ours = files.any(file => file.name == name) and io.stat("{folder}/{name}")?.kind != :folder
+    if not is_ours {
+      fail error.other("the folder holds {name}, which isn't a result; choose another folder")
+    }
+  }
+
+  if not names.is_empty() and not may_replace {
+    fail error.other("the folder holds earlier results; add --replace to replace them")
+  }
+
+  options = system.TreeOptions {
+    max_total_bytes: Size.largest(),
+    mode: 0o666,
+    allow_empty_target: true,
+    replace_target: not names.is_empty(),
+  }
+
+  file_trees.save_tree_with(folder, options, (edit tree) => {
+    for file in files { tree.add_file(file.name, fill: add => add(file.contents)) }
+  })
+}
