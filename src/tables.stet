@@ -22,3 +22,5 @@ pub fn FeaturePremium.applies_to(self, apartment: Apartment) -> Bool {
 fn FeaturePremium.charge_for(self, apartment: Apartment) -> Money {
   if @applies_to(apartment) { @premium } else { 0 }
 }
+
+pub fn FeaturePremium.name(self) -> Text { @features.join(" + ") }

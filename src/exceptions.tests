@@ -1,0 +1,22 @@
+import ./infer
+import ./towers { list_of }
+
+test "tells typing errors from other exceptions, and leaves sold apartments out" {
+  list = list_of(
+    List.filled(4, Text("1,A,,654000")) + List.filled(2, Text("1,A,sea,679000")) + [
+      "1,B,,800000",
+      "1,A,,645000", "1,A,,664000", "1,A,sea,689000", "1,A,,679000", "1,A,sea,654000",
+      "1,A,,800000", "1,A,,6540000,sold",
+    ]
+  )
+
+  found = find(list, infer.recast(list))
+  expect found.map(each => "{each.unit} {each.is_likely_typo} {each.notes.join("; ")}") == [
+    "8 true two digits swapped",
+    "9 false differs in just one digit; same difference as 1 other",
+    "10 false differs in just one digit; same difference as 1 other",
+    "11 false would fit with sea",
+    "12 false would fit without sea",
+    "13 false would fit as plan B",
+  ]
+}
