@@ -5,6 +5,10 @@ pub data Band { from: Int, to: Int, premium: Money }
 
 pub fn Band.covers(self, floor: Int) -> Bool { @from <= floor <= @to }
 
+pub fn Band.name(self) -> Text {
+  if @from == @to { "{@from}" } else { "{@from} to {@to}" }
+}
+
 pub type Bands { pub readonly list: List<Band> = [] }
   claim every band in @list { band.from <= band.to }
   // No floor is in two bands.

@@ -5,6 +5,7 @@ import system
 import ./export
 import ./infer
 import ./output
+import ./report
 import ./sheet
 
 // Recasts a list of apartment prices as base prices, floor bands, feature premiums and overrides.
@@ -39,11 +40,17 @@ fn main() -> u8 {
   }
 
   pricing = infer.recast(parsed.list)
+  account = report.write(parsed, pricing)
   if options.out is some(folder) {
-    files = export.files(parsed.list, pricing)
+    var files = export.files(parsed.list, pricing)
+    files.push(export.File { name: "report.txt", contents: account })
     output.save(options.list.path(), folder.path(), files, options.replace) catch e {
       return complain(not_written, "can't save to {folder.text()}: {e}")
     }
+  }
+
+  io.write_stdout(account) catch e {
+    return complain(not_written, "the report was cut short: {e}")
   }
 
   0

@@ -38,6 +38,15 @@ test "writes the tables and overrides" with scenarios {
   })
 }
 
+test "prints the report, and saves it with the tables" with scenarios {
+  with_tool(() => {
+    printed = run_command("in").stdout
+    expect printed.starts_with("9 apartments: 6 priced by the tables, 2 exceptions, 1 sold")
+    expect run_command("in -o o") == CommandResult { stdout: printed }
+    expect read_file("o/report.txt") == printed
+  })
+}
+
 test "a bad list or command line writes nothing" with scenarios {
   with_tool(() => {
     write_file("bad", "unit,floor,plan,price\n1,x,A,5\n2,1,,5\n")

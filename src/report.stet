@@ -1,0 +1,148 @@
+// The account of the pattern that a person reads.
+import unicode { Align }
+import ./apartments { Apartment }
+import ./bands { Band }
+import ./exceptions { Exception }
+import ./money { pretty, signed }
+import ./pricing { Pricing }
+import ./sheet { Sheet }
+import ./tables { Tables }
+
+// The apartments for sale, and those of them that the tables price exactly.
+data Evidence { for_sale: List<Apartment>, fitting: List<Apartment> }
+
+fn Evidence.support(self, is_relevant: fn(Apartment) -> Bool) -> Text {
+  "{@fitting.count(each => is_relevant(each))} of {@for_sale.count(each => is_relevant(each))}"
+}
+
+pub fn write(parsed: Sheet, pricing: Pricing) -> Text {
+  evidence = Evidence {
+    for_sale: apartments.for_sale(parsed.list),
+    fitting: exceptions.fitting(parsed.list, pricing).values(),
+  }
+
+  odd = exceptions.find(parsed.list, pricing)
+  sections = [
+    summary(parsed, evidence),
+    base_section(pricing.tables, evidence),
+    band_section(pricing.tables, evidence),
+    feature_section(pricing.tables, evidence),
+    exception_section(
+      "Likely typing errors (kept as listed)",
+      odd.filter(each => each.is_likely_typo),
+    ),
+    exception_section("Exceptions", odd.filter(each => not each.is_likely_typo)),
+  ]
+
+  sections.filter(section => not section.is_empty()).join("\n")
+}
+
+fn summary(parsed: Sheet, evidence: Evidence) -> Text {
+  fitting = evidence.fitting.size
+  odd = evidence.for_sale.size - fitting
+  sold = parsed.list.size - evidence.for_sale.size
+  var lines: List<Text> = [
+    "{parsed.list.size.with_noun("apartment", "apartments")}: {fitting.with_commas()} priced by the tables, "
+      + "{odd.with_noun("exception", "exceptions")}, {sold.with_commas()} sold at contract prices.",
+  ]
+
+  if evidence.for_sale.is_empty() {
+    lines.push("Nothing is for sale, so there's no pattern to find.")
+  }
+
+  if odd > fitting {
+    lines.push("Most prices are exceptions, so don't rely on this pattern.")
+  }
+
+  if not parsed.columns.can_mark_sales() {
+    lines.push("There's no status column, so every apartment counts as for sale.")
+  }
+
+  if not parsed.columns.ignored.is_empty() {
+    lines.push("Columns that weren't used (see --feature): {parsed.columns.ignored.join(", ")}.")
+  }
+
+  paragraph(lines)
+}
+
+fn base_section(tables: Tables, evidence: Evidence) -> Text {
+  var rows = List<List<Text>>()
+  for plan, base in tables.bases {
+    rows.push([plan, pretty(base), evidence.support(each => each.plan == plan)])
+  }
+
+  section("Base prices", ["Plan", "Base", "Fit"], [:left, :right, :right], rows)
+}
+
+fn band_section(tables: Tables, evidence: Evidence) -> Text {
+  var rows = List<List<Text>>()
+  for band in tables.bands.list {
+    support = evidence.support(each => band.covers(each.floor))
+    rows.push([band.name(), signed(band.premium), support, boundary_note(band, evidence)])
+  }
+
+  section("Floor bands", ["Floors", "Premium", "Fit"], [:left, :right, :right], rows)
+}
+
+// A band's top floors may have only sold apartments or exceptions, or not exist.
+fn boundary_note(band: Band, evidence: Evidence) -> Text {
+  highest = evidence.fitting.map(each => each.floor).filter(floor => band.covers(floor)).max()
+  if highest is some(floor) and floor < band.to { "no evidence above floor {floor}" } else { "" }
+}
+
+fn feature_section(tables: Tables, evidence: Evidence) -> Text {
+  var rows = List<List<Text>>()
+  for extra in tables.extras {
+    rows.push([
+      extra.name(),
+      signed(extra.premium),
+      evidence.support(each => extra.applies_to(each)),
+      if extra.features.size > 1 { "inseparable: always together, so one premium" } else { "" },
+    ])
+  }
+
+  section("Feature premiums", ["Feature", "Premium", "Fit"], [:left, :right, :right], rows)
+}
+
+fn exception_section(title: Str, odd: [Exception]) -> Text {
+  var rows = List<List<Text>>()
+  for each in odd {
+    rows.push([
+      each.unit,
+      pretty(each.listed),
+      pretty(each.expected),
+      signed(each.difference()),
+      each.notes.join("; "),
+    ])
+  }
+
+  section(title, ["Unit", "Listed", "Tables", "Difference"], [:left, :right, :right, :right], rows)
+}
+
+fn section(
+  title: Str,
+  take header: List<Text>,
+  alignments: [Align],
+  take rows: List<List<Text>>,
+) -> Text {
+  if rows.is_empty() { return "" }
+  rows.insert(0, header)
+  lines = unicode.format_table(rows, alignments).lines().map(line => "  {line.trim_end()}\n")
+  "{title}\n{lines.join("")}"
+}
+
+// Names come from the spreadsheet, so they may hold characters that a terminal would act on.
+fn paragraph(lines: [Text]) -> Text {
+  var text = ""
+  for line in lines {
+    for char in line.chars {
+      text.push_char(
+        if char.is_unsafe_to_print() or char is '\n' | '\t' { '\u{fffd}' } else { char }
+      )
+    }
+
+    text.push('\n')
+  }
+
+  text
+}

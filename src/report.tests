@@ -1,0 +1,60 @@
+import ./infer
+
+fn report_for(text: Str) -> Text {
+  parsed = sheet.parse(text)
+  write(parsed, infer.recast(parsed.list))
+}
+
+test "reports the pattern, inseparable features, typing errors and exceptions" {
+  list = """
+    unit,floor,plan,price,status,features,Agent
+    101,1,A,540000,,,
+    102,1,A,570000,,sea;corner,
+    103,1,A,450000,,,
+    201,2,A,500000,sold,sea,
+    301,3,A,552000,,,
+    302,3,A,582000,,sea;corner,
+    303,3,A,569000,,,
+    """
+
+  expect report_for(list).trim_end() == """
+    7 apartments: 4 priced by the tables, 2 exceptions, 1 sold at contract prices.
+    Columns that weren't used (see --feature): Agent.
+
+    Base prices
+      Plan     Base     Fit
+      A     540,000  4 of 6
+
+    Floor bands
+      Floors  Premium     Fit
+      1 to 2        0  2 of 3  no evidence above floor 1
+      3       +12,000  2 of 3
+
+    Feature premiums
+      Feature       Premium     Fit
+      corner + sea  +30,000  2 of 2  inseparable: always together, so one premium
+
+    Likely typing errors (kept as listed)
+      Unit   Listed   Tables  Difference
+      103   450,000  540,000     -90,000  two digits swapped
+
+    Exceptions
+      Unit   Listed   Tables  Difference
+      303   569,000  552,000     +17,000
+    """
+}
+
+test "says so when there's no pattern, or no way to mark a sale" {
+  expect report_for("unit,floor,plan,price,sold\n1,1,A,5,yes").contains("Nothing is for sale")
+  noise = report_for("unit,floor,plan,price\n1,1,A,51\n2,1,A,62\n3,1,A,73")
+  expect noise.contains("don't rely on this pattern") and noise.contains("no status column")
+}
+
+test "control characters don't reach the terminal" {
+  expect not report_for("unit,floor,plan,price,x\u{1b}\n1,1,A\u{1b}[2J,5,").contains("\u{1b}")
+}
+
+test "any list can be reported" (list: apartments.PriceList) {
+  parsed = Sheet { list, columns: sheet.parse("unit,floor,plan,price\n1,1,A,5").columns }
+  expect write(parsed, infer.recast(list)).starts_with(list.size.with_commas())
+}
