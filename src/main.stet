@@ -13,7 +13,7 @@ data Options {
   list: cli.File,        // a CSV file with the columns unit, floor, plan and price
   out: cli.File?,        // write the tables, overrides and report to this folder
   replace: Bool,         // replace the results that are in that folder
-  features: List<Text>,  // read this column as a feature too (may be repeated)
+  features: List<Text>,  // read this column as a feature too
 } where out is not none or not replace, "--replace needs --out"
 
 Options is cli.Cli {

@@ -2,6 +2,7 @@
 import unicode { Align }
 import ./apartments { Apartment }
 import ./bands { Band }
+import ./doubts
 import ./exceptions { Exception }
 import ./money { pretty, signed }
 import ./pricing { Pricing }
@@ -16,11 +17,8 @@ fn Evidence.support(self, is_relevant: fn(Apartment) -> Bool) -> Text {
 }
 
 pub fn write(parsed: Sheet, pricing: Pricing) -> Text {
-  evidence = Evidence {
-    for_sale: apartments.for_sale(parsed.list),
-    fitting: exceptions.fitting(parsed.list, pricing).values(),
-  }
-
+  fitting = exceptions.fitting(parsed.list, pricing)
+  evidence = Evidence { for_sale: apartments.for_sale(parsed.list), fitting: fitting.values() }
   odd = exceptions.find(parsed.list, pricing)
   sections = [
     summary(parsed, evidence),
@@ -32,6 +30,7 @@ pub fn write(parsed: Sheet, pricing: Pricing) -> Text {
       odd.filter(each => each.is_likely_typo),
     ),
     exception_section("Exceptions", odd.filter(each => not each.is_likely_typo)),
+    doubt_section(doubts.find(pricing.tables, fitting)),
   ]
 
   sections.filter(section => not section.is_empty()).join("\n")
@@ -117,6 +116,11 @@ fn exception_section(title: Str, odd: [Exception]) -> Text {
   }
 
   section(title, ["Unit", "Listed", "Tables", "Difference"], [:left, :right, :right, :right], rows)
+}
+
+fn doubt_section(sentences: [Text]) -> Text {
+  if sentences.is_empty() { return "" }
+  "Worth checking\n" + paragraph(sentences.map(sentence => "  - {sentence}"))
 }
 
 fn section(
