@@ -5,24 +5,38 @@ pub spec fn always_together(apartments: [Apartment], a: Text, b: Text) -> Bool {
   every apartment in apartments { apartment.features.has(a) == apartment.features.has(b) }
 }
 
-// Puts each feature in a group with those that exactly the same apartments have.
-pub fn groups(apartments: [Apartment]) -> List<List<Text>> {
-  claim every apartment in apartments {
+// Every feature is in a group, and two are in the same one exactly when they're always together.
+pub spec fn is_grouping(apartments: [Apartment], grouped: [List<Text>]) -> Bool {
+  is_complete = every apartment in apartments {
     every name in apartment.features {
-      any group in result { group.has(name) }
+      any group in grouped { group.has(name) }
     }
   }
 
-  claim every i in 0..result.size {
-    every j in 0..result.size {
-      every a in result[i] {
-        every b in result[j] { always_together(apartments, a, b) == (i == j) }
+  is_complete and every i in 0..grouped.size {
+    every j in 0..grouped.size {
+      every a in grouped[i] {
+        every b in grouped[j] { always_together(apartments, a, b) == (i == j) }
       }
     }
   }
+}
+
+// The groups, and the features in each, are in alphabetical order.
+pub fn groups(apartments: [Apartment]) -> List<List<Text>> {
+  claim is_grouping(apartments, result)
 
   var found = List<List<Text>>()
   for name in names(apartments) {
+    invariant every group in found { group.size > 0 }
+    invariant every group in found {
+      every a in group { always_together(apartments, group[0], a) }
+    }
+
+    invariant every i in 0..found.size {
+      every j in 0..i { not always_together(apartments, found[j][0], found[i][0]) }
+    }
+
     if found.find_where(group => are_inseparable(apartments, group[0], name)) is some(at) {
       found[at].push(name)
     } else {

@@ -2,6 +2,7 @@
 import random
 import ./apartments { Apartment, PriceList }
 import ./compare
+import ./features
 import ./model { Model }
 import ./pricing { Pricing }
 import ./rough_fit
@@ -20,6 +21,10 @@ pub fn recast(list: PriceList) -> Pricing {
     }
   }
 
+  claim features.is_grouping(
+    apartments.for_sale(list),
+    result.tables.extras.map(extra => extra.features),
+  )
   claim identical(result.tables, find_tables(apartments.for_sale(list)))
 
   pricing.with_overrides(find_tables(apartments.for_sale(list)), list)
@@ -32,7 +37,9 @@ pub proof fn sold_apartments_have_no_influence(a: PriceList, b: PriceList) {
     b.values().filter(each => not each.is_sold),
   )
 
-  claim identical(recast(a).tables, recast(b).tables)
+  claim if recast(a) returns first {
+    if recast(b) returns second { identical(first.tables, second.tables) }
+  }
 }
 
 // The search can end at tables that aren't the simplest, so it's run from several estimates.
@@ -40,6 +47,8 @@ pub proof fn sold_apartments_have_no_influence(a: PriceList, b: PriceList) {
 const attempts = 6
 
 fn find_tables(for_sale: [Apartment]) -> Tables {
+  claim features.is_grouping(for_sale, result.extras.map(extra => extra.features))
+
   model = Model.new(for_sale)
   search = Search.new(model)
   results = List.filled_by(attempts, attempt => {

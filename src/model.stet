@@ -13,19 +13,21 @@ pub type Model {
   pub readonly apartments: List<Apartment>,
   plans: List<Text>,
   floors: List<Int>,
-  groups: List<List<Text>>,
+  pub readonly groups: List<List<Text>>,
   // Amounts count in whole currency units if every price does, so that none is given cents.
   cents_per_unit: Int,
 }
 
 pub fn Model.new(for_sale: [Apartment]) -> Model {
+  claim features.is_grouping(for_sale, result.groups)
+
   // Sorting keeps the order of the spreadsheet's rows from deciding any tie.
   sorted = for_sale.sorted_by(each => (each.floor, each.plan, each.features, each.price))
   Model {
     apartments: sorted,
     plans: Set.of(sorted.map(each => each.plan)).keys().sorted(),
     floors: Set.of(sorted.map(each => each.floor)).keys(),
-    groups: features.groups(sorted),
+    groups: features.groups(for_sale),
     cents_per_unit: if sorted.all(each => each.price.units % 100 == 0) { 100 } else { 1 },
   }
 }
