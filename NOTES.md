@@ -29,3 +29,22 @@
 - Bands run from the lowest floor with something for sale to the highest. A floor between them with
   nothing for sale joins the band below.
 - Plans and features that only sold apartments have aren't in the tables.
+- Where amounts can't be separated, a premium goes into the plan's base before a feature, and into a
+  feature before a new band. Of aspects that cover every apartment, the cheapest usually costs 0.
+- A likely typing error differs from the tables' price by its zeros, an extra or missing digit, or
+  two neighboring digits swapped. One wrong digit counts only if it moves the price by a tenth or
+  more, or makes it less round than the prices that fit.
+- A plan or feature is called a possible misspelling if one or two apartments have it, and a more
+  common one has nearly the same name and the same amount.
+- A list with any bad row is refused whole, and every bad row is named.
+- A price is above 0 and at most ten trillion. A currency sign is dropped, and all prices are taken
+  to be in one currency. A decimal comma is refused.
+- Contracted, under contract, closed and settled also mean sold. For sale, unsold, reserved, held
+  and a blank mean for sale. Any other status is refused, and so are cells that disagree.
+- A plan's case matters, but a feature's doesn't, and features are written in lower case. Two units
+  that differ only in case are duplicates.
+- A feature column is a yes-or-no column if every apartment for sale has yes, no or a blank there
+  (or y, n, x, true, false, 1, 0, none, n/a or -). Otherwise each value is a feature, as in
+  `view: sea`.
+- Names go into the CSV files as they are, with no escaping against spreadsheet formulas.
+- If two runs save to one folder at once, one of them may be refused.
