@@ -35,7 +35,8 @@
   two neighboring digits swapped. One wrong digit counts only if it moves the price by a tenth or
   more, or makes it less round than the prices that fit.
 - A plan or feature is called a possible misspelling if one or two apartments have it, and a more
-  common one has nearly the same name and the same amount.
+  common one has the same amount and a name that differs only in case or, from four letters up, by
+  one keystroke.
 - A list with any bad row is refused whole, and every bad row is named.
 - A price is above 0 and at most ten trillion. A currency sign is dropped, and all prices are taken
   to be in one currency. A decimal comma is refused.

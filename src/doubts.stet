@@ -1,11 +1,11 @@
 // Finds the parts of the tables that the list doesn't establish, so that nobody trusts them
 // blindly.
-import spelling
 import unicode
 import ./apartments { Apartment, PriceList }
 import ./linear { Equation, Solver }
 import ./money { Money }
 import ./tables { FeaturePremium, Tables }
+import ./typos
 
 // Returns a sentence for each doubt. `fitting` has the apartments that the tables price exactly.
 pub fn find(tables: Tables, fitting: PriceList) -> List<Text> {
@@ -126,6 +126,7 @@ fn lookalikes(kind: Str, entries: [Entry]) -> List<Text> {
 // Short names such as A1 and A2 are alike on purpose, so they may differ only in case.
 fn is_misspelling(rare: Entry, common: Entry) -> Bool {
   if rare.uses > 2 or rare.uses >= common.uses or rare.amount != common.amount { return false }
-  edits = min(rare.name.char_count() / 4, 2)
-  spelling.distance(unicode.name_key(rare.name), unicode.name_key(common.name), edits) is not none
+  typed = unicode.name_key(rare.name).char_list()
+  meant = unicode.name_key(common.name).char_list()
+  typed == meant or (typed.size >= 4 and typos.one_keystroke(typed, meant) is not none)
 }

@@ -14,8 +14,13 @@ pub fn find_slip(listed: Money, expected: Money) -> Slip? {
   typed = listed.text()
   meant = expected.text()
   if significant_digits(typed) == significant_digits(meant) { return :shifted }
-  if has_one_more(typed.bytes, meant.bytes) { return :extra_digit }
-  if has_one_more(meant.bytes, typed.bytes) { return :missing_digit }
+  one_keystroke(typed.char_list(), meant.char_list())
+}
+
+// The one slip that would turn `meant` into `typed`. It works for a name's letters too.
+pub fn one_keystroke(typed: [Char], meant: [Char]) -> Slip? {
+  if has_one_more(typed, meant) { return :extra_digit }
+  if has_one_more(meant, typed) { return :missing_digit }
   if typed.size != meant.size { return none }
 
   match List.filled_by(typed.size, at => at).filter(at => typed[at] != meant[at]) {
@@ -27,7 +32,7 @@ pub fn find_slip(listed: Money, expected: Money) -> Slip? {
 
 fn significant_digits(number: Str) -> Text { number.replace(".", "").trim_chars("0") }
 
-fn has_one_more(longer: [u8], shorter: [u8]) -> Bool {
+fn has_one_more(longer: [Char], shorter: [Char]) -> Bool {
   if longer.size != shorter.size + 1 { return false }
   for at in 0..longer.size {
     if longer[..at] == shorter[..at] and longer[at + 1..] == shorter[at..] { return true }
