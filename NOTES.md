@@ -23,9 +23,11 @@
 ## Other rules
 - Of the tables that it finds, it takes the simplest. An exception counts 30, a band that rises 20,
   one that drops 35, a premium 10 and a discount 22. An exception counts only 8 if its price is over
-  five times its plan's median, or under a fifth of it.
+  five times its plan's median, or under a fifth of it. That's the median of the prices for sale.
+  Of two middle prices, it's the one that's nearer by ratio to the whole tower's lower middle price,
+  and in a tie the lower.
 - The same list always gives the same tables, in whatever order its rows are.
-- If every price is a whole amount, so is every base and premium.
+- If every price for sale is a whole amount, so is every base and premium.
 - Bands run from the lowest floor with something for sale to the highest. A floor between them with
   nothing for sale joins the band below.
 - Plans and features that only sold apartments have aren't in the tables.

@@ -1,3 +1,4 @@
+import ./modular
 import ./towers { Shape, list_of, summary }
 
 // The tables, and then the units that have overrides.
@@ -87,19 +88,41 @@ test "a feature may lower the price" {
   expect found(["1,A,,500", "1,A,by lift,490"]) == ("A=500 | 1..1=0 | by lift=-10", "")
 }
 
+test "whole prices for sale give whole amounts, even if a contract price has cents" {
+  expect found(["1,A,,500", "1,A,a;b,501", "1,A,b;c,501", "1,A,a;c,501", "1,A,,500.25,sold"]).0
+    == found(["1,A,,500", "1,A,a;b,501", "1,A,b;c,501", "1,A,a;c,501"]).0
+}
+
 test "amounts stay whole when only fractions would fit every price" {
   pricing = recast(list_of(["1,A,,500", "1,A,a;b,501", "1,A,b;c,501", "1,A,a;c,501"]))
   expect pricing.overrides.size == 1
   expect pricing.tables.extras.all(extra => extra.premium.units % 100 == 0)
 }
 
-// The costs that NOTES.md gives, worked out from the finished tables.
+// The lower and the upper middle price, in cents.
+fn middles(apartments: [Apartment]) -> (Int, Int) {
+  var prices = apartments.map(each => each.price.units).sorted()
+  while prices.size > 2 { prices = copy prices[1..prices.size - 1] }
+  (prices[0], prices[prices.size - 1])
+}
+
+fn ratio(a: Int, b: Int) -> F64 { F64(max(a, b)) / F64(min(a, b)) }
+
+fn median_of_plan(for_sale: [Apartment], plan: Str) -> Int {
+  (tower, _) = middles(for_sale)
+  (low, high) = middles(for_sale.filter(each => each.plan == plan))
+  if ratio(high, tower) < ratio(low, tower) { high } else { low }
+}
+
+// The costs that NOTES.md gives, worked out from the finished tables. It shares no code with the
+// search, which it checks.
 fn complexity(tables: Tables, list: PriceList) -> Int {
+  for_sale = apartments.for_sale(list)
   var total = 0
-  for apartment in apartments.for_sale(list) {
-    expected = tables.price(apartment) else panic("the tables cover what's for sale")
-    if apartment.price != expected {
-      total += if apartment.price > expected * 5 { 8 } else { 30 }
+  for apartment in for_sale {
+    if tables.price(apartment) != apartment.price {
+      median = median_of_plan(for_sale, apartment.plan)
+      total += if ratio(apartment.price.units, median) > 5.0 { 8 } else { 30 }
     }
   }
 
@@ -112,6 +135,32 @@ fn complexity(tables: Tables, list: PriceList) -> Int {
     + tables.extras.sum(row => if row.premium > 0 { 10 } else if row.premium < 0 { 22 } else { 0 })
 }
 
+test "a price is out of scale beyond five times its plan's median, whatever the tables say" {
+  (price, cost) = each((99, 8), (100, 30), (2500, 30), (2501, 8))
+  list = list_of(["1,A,,500", "1,A,,500", "1,A,,{price}", "1,B,,9000"])
+  expect complexity(recast(list).tables, list) == cost
+
+  // These tables miss the three other prices too.
+  model = Model.new(apartments.for_sale(list))
+  expect complexity(model.tables([1, 1]), list) == cost + 90
+  expect Search.new(model).cost([1, 1]) == cost + 90
+}
+
+type Few = Int where 0 <= it < 3
+type Amount = Int where -2 <= it <= 6
+type SmallPrice = Int where 1 <= it <= 12
+
+test "the search counts the costs that NOTES.md gives" (
+  rows: List<(Few, Few, Few, SmallPrice)>,
+  amounts: [Amount; 8],
+) {
+  if rows.is_empty() { return }
+  list = list_of(rows.map(((floor, plan, view, price)) => "{floor},P{plan},v{view},{price}"))
+  model = Model.new(apartments.for_sale(list))
+  values = List.filled_by(model.unknowns(), unknown => modular.of(amounts[unknown]))
+  expect Search.new(model).cost(values) == complexity(model.tables(values), list)
+}
+
 const hard_shapes: List<Shape> = [
   Shape { floors: 30, stacks: 8, plans: 5, stack_features: 4, percent_odd: 8, percent_sold: 30 },
   Shape { floors: 20, stacks: 6, plans: 6, stack_features: 5, percent_odd: 10, percent_sold: 60 },
@@ -121,6 +170,7 @@ const hard_shapes: List<Shape> = [
   Shape { floors: 30, stacks: 8, plans: 6, scattered_features: 20, percent_odd: 10 },
   Shape { floors: 30, stacks: 6, plans: 4, scattered_features: 12, band_height: 1 },
   Shape { floors: 30, stacks: 2, plans: 2, stack_features: 1, percent_odd: 10, percent_sold: 20 },
+  Shape { floors: 20, stacks: 3, plans: 3, stack_features: 2, percent_odd: 5, percent_tenth: 10 },
 ]
 
 test "the tables are at least as simple as those that a hard list was built from" {

@@ -33,6 +33,7 @@ pub data Shape {
   scattered_features: Int = 0,
   band_height: Int = 5,  // on average
   percent_odd: Int = 0,
+  percent_tenth: Int = 0,  // These prices have lost a zero.
   percent_sold: Int = 0,
 }
 
@@ -54,6 +55,8 @@ pub fn build(shape: Shape, seed: Int) -> Tower {
       apartment.is_sold = rng.below(100) < shape.percent_sold
       if apartment.is_sold or rng.below(100) < shape.percent_odd {
         apartment.price = odd_price(apartment.price, edit rng)
+      } else if shape.percent_tenth > 0 and rng.below(100) < shape.percent_tenth {
+        apartment.price = Money.units(apartment.price.units / 10)
       }
 
       list["{floor}-{stack}"] = apartment
