@@ -49,5 +49,6 @@
 - A feature column is a yes-or-no column if every apartment for sale has yes, no or a blank there
   (or y, n, x, true, false, 1, 0, none, n/a or -). Otherwise each value is a feature, as in
   `view: sea`.
+- `--feature` can't name the status, sold or contract price column.
 - Names go into the CSV files as they are, with no escaping against spreadsheet formulas.
 - If two runs save to one folder at once, one of them may be refused.

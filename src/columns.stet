@@ -38,6 +38,12 @@ pub fn find(header: [Text], feature_headings: [Text]) -> Columns {
         problems.push("a feature's heading can't be blank or have a semicolon: \"{written}\"")
       }
 
+      // Without this column, sold apartments would count as for sale, or lose their contract
+      // prices.
+      if role_of(heading) is some(:status | :sold | :contract) {
+        problems.push("the column \"{written}\" says what's sold, so it can't be a feature")
+      }
+
       columns.feature_columns.push((position, heading))
     } else if role_of(heading) is some(role) {
       if columns.by_role.get(role) is some(other) {

@@ -45,6 +45,14 @@ test "a sold apartment's price is its contract price" {
     == [(true, "480"), (true, "500"), (true, "470"), (false, "500"), (false, "500")]
 }
 
+test "a column that says what's sold can't be taken for a feature" {
+  heading = each("Status", "availability", "Sold", "Contract_Price")
+  expect problems_in("unit,floor,plan,price,{heading}\n1,1,A,500,", [heading])
+    == ["the column \"{heading}\" says what's sold, so it can't be a feature"]
+  expect parse("unit,floor,plan,price,type\n1,1,A,500,loft", ["type"]).list["1"].features
+    == ["type: loft"]
+}
+
 test "every bad row is reported, with its line" {
   expect problems_in(
     "unit,floor,plan,price,status,contract price\n1a,1,A,5,,\n1A,1,A,5,,\n,1,A,5,,\n4,PH,A,5,,\n"
