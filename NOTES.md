@@ -39,7 +39,8 @@
 - A plan or feature is called a possible misspelling if one or two apartments have it, and a more
   common one has the same amount and a name that differs only in case or, from four letters up, by
   one keystroke.
-- A list with any bad row is refused whole, and every bad row is named.
+- Cells are separated by commas, semicolons, tabs or bars, and the row of headings decides which.
+- A list with any bad row, even a sold one, is refused whole, and every bad row is named.
 - A price is above 0 and at most ten trillion. A currency sign is dropped, and all prices are taken
   to be in one currency. A decimal comma is refused.
 - Contracted, under contract, closed and settled also mean sold. For sale, unsold, reserved, held

@@ -15,6 +15,8 @@ pub table Role | headings: Str {
   features     | "features"
 }
 
+const required_roles: List<Role> = [:unit, :floor, :plan, :price]
+
 pub data Columns {
   by_role: Map<Role, Int>,
   feature_columns: List<(Int, Text)>,  // Each one's position and heading.
@@ -56,7 +58,7 @@ pub fn find(header: [Text], feature_headings: [Text]) -> Columns {
     }
   }
 
-  for role in [Role.unit, Role.floor, Role.plan, Role.price] {
+  for role in required_roles {
     if not columns.by_role.has(role) {
       problems.push("there's no {role.name} column (its heading may be: {role.headings})")
     }
@@ -70,6 +72,10 @@ pub fn find(header: [Text], feature_headings: [Text]) -> Columns {
 
   if not problems.is_empty() { fail Unreadable { problems } }
   columns
+}
+
+pub fn has_required_headings(header: [Text]) -> Bool {
+  required_roles.all(role => header.any(written => role_of(normalized(written)) == role))
 }
 
 fn role_of(heading: Str) -> Role? {

@@ -37,13 +37,35 @@ pub fn parse(text: Str, feature_headings: [Text] = []) -> Sheet {
 
 // Returns each row that isn't blank, with its line number.
 fn filled_rows(text: Str) -> List<(Int, List<Text>)> {
-  var reader = csv.reader(text, csv.guess_separator(text)), rows = List<(Int, List<Text>)>()
+  var reader = csv.reader(text, separator_of(text)), rows = List<(Int, List<Text>)>()
   while reader.next() {
-    if not reader.row.all(cell => cell.is_blank()) { rows.push((reader.line, reader.row)) }
+    if is_filled(reader.row) { rows.push((reader.line, reader.row)) }
   }
 
   rows
 }
+
+const separators: List<csv.Separator> = [',', ';', '\t', '|']
+
+// Only the headings decide, since a guess from the rows could be swayed by a sold one.
+fn separator_of(text: Str) -> csv.Separator {
+  for separator in separators {
+    if (starts_with_headings(text, separator) catch _ { false }) { return separator }
+  }
+
+  csv.guess_separator(text)  // The list will be refused, so this only helps to say why.
+}
+
+fn starts_with_headings(text: Str, separator: csv.Separator) -> Bool {
+  var reader = csv.reader(text, separator)
+  while reader.next() {
+    if is_filled(reader.row) { return columns.has_required_headings(reader.row) }
+  }
+
+  false
+}
+
+fn is_filled(row: [Text]) -> Bool { not row.all(cell => cell.is_blank()) }
 
 fn parse_row(row: [Text], width: Int, found: Columns, flag_columns: Set<Int>) -> (Text, Apartment) {
   // A price with an unquoted comma spills into the next cell, and mustn't be read as its first

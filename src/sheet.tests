@@ -18,6 +18,21 @@ test "reads a spreadsheet's export" {
   expect sheet.columns.ignored == ["Notes"] and not sheet.columns.can_mark_sales()
 }
 
+test "the headings decide the separator, whatever a sold row holds" {
+  list = """
+    ~~
+    unit~floor~plan~price~status~notes, if any
+    1~1~A~5~sold~"Lee, Ann
+    Lee, Bo
+    Lee, Cy"
+    2~1~A~6~~x, y
+    """
+
+  expect parse(list.replace("~", each(";", "\t", "|"))).list.keys() == ["1", "2"]
+  expect problems_in("unit;floor;plan;cost\n\"1\";1;A;5")
+    == ["there's no price column (its heading may be: price, list price)"]
+}
+
 test "features may have columns of their own" {
   sheet = parse("unit;floor;plan;price;View;Balcony\n1;1;A;5;Sea;Y\n2;1;A;5;-;no", ["balcony"])
   expect sheet.list["1"].features == ["balcony", "view: sea"]
