@@ -165,10 +165,15 @@ fn parse_features(row: [Text], found: Columns, flag_columns: Set<Int>) -> List<T
   features.keys().sorted()
 }
 
-const feature_separators = ascii_set(";,|\n")
-
+// Semicolons separate the features in the saved files, so no name may have one. Normalizing turns a
+// Greek question mark into a semicolon, and so it comes before the split.
 fn words_in(cell: Str) -> List<Text> {
-  cell.split_in(feature_separators)
-    .map(word => normalized(word))
-    .filter(word => not means_nothing(word))
+  listed = normalized(cell.replace("\n", ";").replace(",", ";").replace("|", ";"))
+  var words = List<Text>()
+  for part in listed.split(';') {
+    word = unicode.trim(part)
+    if not means_nothing(word) { words.push(word) }
+  }
+
+  words
 }

@@ -39,6 +39,12 @@ test "features may have columns of their own" {
   expect sheet.list["2"].features.is_empty()
 }
 
+test "no feature's name has a separator, even one that's spelled another way" {
+  separator = each(";", " ,", "|\u{a0}", "\r\n", "\u{37e} ", "_;;")
+  sheet = parse("unit,floor,plan,price,features\n1,1,A,5,\"Sea_View{separator}deck\"")
+  expect sheet.list["1"].features == ["deck", "sea view"]
+}
+
 test "N is no only in a column where every apartment for sale has yes or no" {
   sheet = parse(
     "unit,floor,plan,price,sold,features,view,deck\n"
