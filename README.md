@@ -39,9 +39,9 @@ the unit has an override. The lowest band's premium is 0.
 
 The report also names amounts that the list can't separate, and prices that nothing else confirms.
 
-The folder's parent has to exist. `--replace` replaces a folder only if it holds nothing but results.
-The exit code is 1 if the list needs mending, 2 for a wrong command or a file that can't be read,
-and 3 if the results couldn't be saved or printed.
+The folder's parent has to exist. `--replace` replaces a folder only if it holds these five files and
+nothing else. The exit code is 1 if the list needs mending, 2 for a wrong command or a file that
+can't be read, and 3 if the results couldn't be saved or printed.
 
 ## How it finds the pattern
 Pairs of similar apartments vote on what their difference is worth (src/compare.stet), and a rough

@@ -86,6 +86,18 @@ test "replaces only its own results, and only when asked" with scenarios {
   })
 }
 
+test "someone's own file isn't taken for a result because of its name" with scenarios {
+  with_tool(() => {
+    write_file("o/overrides.csv", "mine")
+    expect run_command("in -o o --replace") == refusal(
+      3,
+      "can't save to o: the folder holds overrides.csv but no base_prices.csv, so it may not be a "
+        + "result; choose another folder",
+    )
+    expect read_file("o/overrides.csv") == "mine"
+  })
+}
+
 test "whatever fails, the folder has the old results or the new ones" with scenarios {
   has_old_results = each(false, true)
   with_tool(() => {

@@ -20,6 +20,14 @@ pub fn save(input: Path, folder: Path, files: [File], may_replace: Bool) {
     }
   }
 
+  // Results are only ever saved together, so one that's there without the rest may be anyone's
+  // file.
+  if not names.is_empty() and files.first_where(file => not names.has(file.name)) is some(missing) {
+    fail error.other(
+      "the folder holds {names[0]} but no {missing.name}, so it may not be a result; choose another folder"
+    )
+  }
+
   if not names.is_empty() and not may_replace {
     fail error.other("the folder holds earlier results; add --replace to replace them")
   }

@@ -11,7 +11,9 @@ for folder in new empty slash/; do
 done
 
 # None of these may be replaced.
-mkdir -p nested/overrides.csv
+cp -R new nested
+rm nested/overrides.csv
+mkdir nested/overrides.csv
 for folder in . list.csv nested; do
   code=0
   "$PROGRAM" list.csv --out "$folder" --replace 2> /dev/null || code=$?
@@ -19,3 +21,14 @@ for folder in . list.csv nested; do
 done
 test -s list.csv
 test -d nested/overrides.csv
+
+# Nor may a price list that looks like a result, whichever way it's reached.
+cp list.csv new/overrides.csv
+ln -s new/overrides.csv linked.csv
+ln -s new linked
+for list in linked.csv linked/overrides.csv empty/../new/overrides.csv; do
+  code=0
+  "$PROGRAM" "$list" --out new --replace 2> /dev/null || code=$?
+  test "$code" = 3
+  cmp list.csv new/overrides.csv
+done
