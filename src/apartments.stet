@@ -13,5 +13,7 @@ pub data Apartment {
 pub type PriceList = Map<Text, Apartment>
 
 pub fn for_sale(list: PriceList) -> List<Apartment> {
+  claim identical(result, list.values().filter(apartment => not apartment.is_sold))
+
   list.values().filter(apartment => not apartment.is_sold)
 }

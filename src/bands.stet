@@ -20,11 +20,23 @@ pub type Bands { pub readonly list: List<Band> = [] }
     @list[i].from == @list[i - 1].to + 1 and @list[i].premium != @list[i - 1].premium
   }
 
+pub spec fn Bands.covers(self, floor: Int) -> Bool {
+  any band in @list { band.from <= floor <= band.to }
+}
+
+spec fn Bands.charges(self, floor: Int, premium: Money) -> Bool {
+  any band in @list { band.from <= floor <= band.to and band.premium == premium }
+}
+
 pub fn Bands.new() -> Bands { Bands {} }
 
 // Adds a floor above all the others. Any floors that are skipped join the band below them.
 pub fn Bands.add_floor(edit self, floor: Int, premium: Money) {
   require @list.is_empty() or @list[@list.size - 1].to < floor
+  claim @charges(floor, premium)
+  claim every band in old @list {
+    every below in band.from..=band.to { @charges(below, band.premium) }
+  }
 
   if not @list.is_empty() {
     top = @list.size - 1

@@ -21,6 +21,10 @@ pub fn recast(list: PriceList) -> Pricing {
     }
   }
 
+  // Otherwise empty tables would do, with an override for every apartment.
+  claim every _, apartment in list { apartment.is_sold or result.tables.covers(apartment) }
+  claim every unit, _ in result.overrides { list.has(unit) }
+
   claim features.is_grouping(
     apartments.for_sale(list),
     result.tables.extras.map(extra => extra.features),
@@ -48,6 +52,7 @@ const attempts = 6
 
 fn find_tables(for_sale: [Apartment]) -> Tables {
   claim features.is_grouping(for_sale, result.extras.map(extra => extra.features))
+  claim every apartment in for_sale { result.covers(apartment) }
 
   model = Model.new(for_sale)
   search = Search.new(model)

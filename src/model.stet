@@ -20,6 +20,7 @@ pub type Model {
 
 pub fn Model.new(for_sale: [Apartment]) -> Model {
   claim features.is_grouping(for_sale, result.groups)
+  claim every apartment in for_sale { result.covers(apartment) }
 
   // Sorting keeps the order of the spreadsheet's rows from deciding any tie.
   sorted = for_sale.sorted_by(each => (each.floor, each.plan, each.features, each.price))
@@ -30,6 +31,10 @@ pub fn Model.new(for_sale: [Apartment]) -> Model {
     groups: features.groups(for_sale),
     cents_per_unit: if sorted.all(each => each.price.units % 100 == 0) { 100 } else { 1 },
   }
+}
+
+pub spec fn Model.covers(self, apartment: Apartment) -> Bool {
+  @plans.has(apartment.plan) and @floors.has(apartment.floor)
 }
 
 pub fn Model.unknowns(self) -> Size { @group_unknown(@groups.size) }
@@ -80,11 +85,16 @@ pub fn Model.without_absurd_amounts(self, values: [Residue]) -> List<Residue> {
 
 pub fn Model.tables(self, values: [Residue]) -> Tables {
   claim result.extras.map(extra => extra.features) == @groups
+  claim every apartment: Apartment {
+    if @covers(apartment) { result.covers(apartment) }
+  }
 
   amounts = values.map(value => Money.units(modular.to_int(value) * @cents_per_unit))
   var bases = Map<Text, Money>(), floor_bands = Bands.new()
   for index, plan in @plans { bases[plan] = amounts[index] }
   for index, floor in @floors {
+    invariant every lower in @floors[..index] { floor_bands.covers(lower) }
+
     floor_bands.add_floor(floor, @floor_unknowns(index).sum(unknown => amounts[unknown]))
   }
 

@@ -8,8 +8,35 @@ pub data FeaturePremium { features: List<Text>, premium: Money }
 
 pub data Tables { bases: Map<Text, Money>, bands: Bands, extras: List<FeaturePremium> }
 
+pub spec fn Tables.covers(self, apartment: Apartment) -> Bool {
+  @bases.has(apartment.plan) and @bands.covers(apartment.floor)
+}
+
+// Each row is charged once, to an apartment that has all of its features.
+pub spec fn cents_for_features(extras: [FeaturePremium], apartment: Apartment) -> Int {
+  extras.sum(extra => {
+    if every name in extra.features { apartment.features.has(name) } {
+      extra.premium.units
+    } else {
+      0
+    }
+  })
+}
+
 // Returns none if the tables don't have the apartment's plan or floor.
 pub fn Tables.price(self, apartment: Apartment) -> Money? {
+  claim (result is none) == (not @covers(apartment))
+  claim if result is some(price) {
+    every band in @bands.list {
+      if band.from <= apartment.floor <= band.to {
+        price.units
+          == @bases[apartment.plan].units
+            + band.premium.units
+            + cents_for_features(@extras, apartment)
+      }
+    }
+  }
+
   base = try @bases.get(apartment.plan)
   floor_premium = try @bands.premium_at(apartment.floor)
   base + floor_premium + @extras.sum(extra => extra.charge_for(apartment))
