@@ -9,6 +9,11 @@ pub data Apartment {
   is_sold: Bool = false,
 }
 
+// Semicolons separate the features in a saved row.
+pub spec fn have_no_semicolon(names: [Text]) -> Bool {
+  every name in names { not name.bytes.has(';') }
+}
+
 // Each apartment by its unit name, in the spreadsheet's order.
 pub type PriceList = Map<Text, Apartment>
 

@@ -23,6 +23,10 @@ pub data Columns {
   ignored: List<Text>,
 }
 
+pub spec fn Columns.has_plain_headings(self) -> Bool {
+  every column in @feature_columns { not column.1.bytes.has(';') }
+}
+
 // Case, underscores and extra spaces don't matter in a heading, a status or a feature.
 pub fn normalized(text: Str) -> Text {
   unicode.name_key(text).replace("_", " ").words().list().join(" ")
@@ -30,13 +34,17 @@ pub fn normalized(text: Str) -> Text {
 
 // A column called "view" holds features, and so does each one that's in `feature_headings`.
 pub fn find(header: [Text], feature_headings: [Text]) -> Columns {
+  claim if succeeds { result.has_plain_headings() }
+
   wanted = feature_headings.map(heading => normalized(heading))
   var columns = Columns { by_role: Map(), feature_columns: [], ignored: [] }
   var problems = List<Text>()
   for position, written in header {
+    invariant not problems.is_empty() or columns.has_plain_headings()
+
     heading = normalized(written)
     if wanted.has(heading) or heading == "view" {
-      if heading.is_empty() or heading.contains(";") {
+      if heading.is_empty() or heading.has(';') {
         problems.push("a feature's heading can't be blank or have a semicolon: \"{written}\"")
       }
 

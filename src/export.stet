@@ -1,34 +1,92 @@
 // The tables and overrides as CSV files for the sales system.
+part proofs/export
+
 import csv
-import ./apartments { PriceList }
-import ./money { plain }
+import system
+import ./apartments { Apartment, PriceList, have_no_semicolon }
+import ./bands { Bands }
+import ./money { Money, cents_in, plain }
 import ./pricing { Pricing }
+import ./sales_system { Saved, amount, cell, rows_in }
+import ./tables { FeaturePremium, Tables }
 
 pub data File { name: Text, contents: Text }
 
-pub fn files(list: PriceList, pricing: Pricing) -> List<File> {
+pub fn files(list: PriceList, pricing: Pricing, report: Str) -> List<File> {
+  proved require pricing.matches(list), has_plain_names(pricing.tables.extras)
+  claim sales_system.load(result).is_right_for(list)
+
   tables = pricing.tables
-  bases = tables.bases.map((plan, base) => cells([plan, plain(base)]))
-  bands = tables.bands.list.map(band => cells(["{band.from}", "{band.to}", plain(band.premium)]))
-  extras = tables.extras.map(extra => cells([extra.features.join("; "), plain(extra.premium)]))
-  overrides = pricing.overrides.map((unit, price) => {
+  written: List<File> = [
+    File { name: "base_prices.csv", contents: bases_csv(tables.bases) },
+    File { name: "floor_bands.csv", contents: bands_csv(tables.bands) },
+    File { name: "feature_premiums.csv", contents: extras_csv(tables.extras) },
+    File { name: "overrides.csv", contents: overrides_csv(pricing.overrides, list) },
+    File { name: "report.txt", contents: report },
+  ]
+
+  proof faithful_files_are_right(sales_system.load(written), pricing, list)
+  written
+}
+
+pub spec fn has_plain_names(extras: [FeaturePremium]) -> Bool {
+  every extra in extras {
+    extra.features.size > 0 and have_no_semicolon(extra.features)
+  }
+}
+
+fn bases_csv(bases: Map<Text, Money>) -> Text {
+  claim shows_amounts(rows_in(result), bases)
+
+  csv_text(["plan", "base_price"], bases.map((plan, base) => cells([plan, plain(base)])))
+}
+
+fn bands_csv(bands: Bands) -> Text {
+  claim shows_bands(rows_in(result), bands)
+
+  rows = bands.list.map(band => cells(["{band.from}", "{band.to}", plain(band.premium)]))
+  csv_text(["from_floor", "to_floor", "premium"], rows)
+}
+
+fn extras_csv(extras: [FeaturePremium]) -> Text {
+  claim shows_extras(rows_in(result), extras)
+
+  rows = extras.map(extra => cells([extra.features.join("; "), plain(extra.premium)]))
+  csv_text(["features", "premium"], rows)
+}
+
+fn overrides_csv(overrides: Map<Text, Money>, list: PriceList) -> Text {
+  claim shows_amounts(rows_in(result), overrides) and shows_reasons(rows_in(result), list)
+
+  rows = overrides.map((unit, price) => {
     cells([unit, plain(price), if list[unit].is_sold { "sold" } else { "exception" }])
   })
 
-  [
-    csv_file("base_prices.csv", ["plan", "base_price"], bases),
-    csv_file("floor_bands.csv", ["from_floor", "to_floor", "premium"], bands),
-    csv_file("feature_premiums.csv", ["features", "premium"], extras),
-    csv_file("overrides.csv", ["unit", "price", "reason"], overrides),
-  ]
+  csv_text(["unit", "price", "reason"], rows)
 }
 
 fn cells(take row: List<Text>) -> List<Text> { row }
 
-fn csv_file(name: Str, header: [Text], rows: [List<Text>]) -> File {
+fn csv_text(take header: List<Text>, take rows: List<List<Text>>) -> Text {
+  proved require 0 < header.size <= 3, every row in rows { row.size == header.size }
+  claim csv.is_table(result, ',', system.no_limit)
+  claim rows_in(result).size == (old rows).size
+  claim every i, row in old rows {
+    every j, text in row { cell(rows_in(result)[i], j) == text }
+  }
+
   // The sales system has to match names exactly, so none is escaped for a spreadsheet.
   var writer = csv.Writer.for_programs(',', line_ending: :lf)
-  writer.write_row(header)
-  for row in rows { writer.write_row(row) }
-  File { name, contents: writer.take_text() }
+  rows.insert(0, header)
+  for index, row in rows {
+    invariant not writer.escapes_formulas() and writer.separator_byte() == ','
+    invariant csv.is_written_table(writer.pending_text(), rows[..index], ',', false)
+
+    spec before = writer
+    writer.write_row(row)
+    proof csv.written_table_grows(writer.pending_text(), before.pending_text(), rows, index, writer)
+  }
+
+  proof csv.written_table_reads_back(writer.pending_text(), rows, ',', false)
+  writer.take_text()
 }

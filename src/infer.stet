@@ -10,6 +10,7 @@ import ./simplify { Search }
 import ./tables { Tables }
 
 pub fn recast(list: PriceList) -> Pricing {
+  claim result.matches(list)
   claim every unit, apartment in list { result.quote(unit, apartment) == apartment.price }
   claim every unit, apartment in list {
     if apartment.is_sold { result.overrides.get(unit) == apartment.price }

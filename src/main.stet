@@ -6,7 +6,15 @@ import ./export
 import ./infer
 import ./output
 import ./report
+import ./sales_system
 import ./sheet
+
+// Whatever is saved gives the sales system every price in the list that was read.
+claim before output.save(_, _, files, _) {
+  last sheet.parse returned parsed and sales_system.load(files).is_right_for(parsed.list)
+}
+
+claim never uses files except [files.read, output.save]
 
 // Recasts a list of apartment prices as base prices, floor bands, feature premiums and overrides.
 data Options {
@@ -42,8 +50,7 @@ fn main() -> u8 {
   pricing = infer.recast(parsed.list)
   account = report.write(parsed, pricing)
   if options.out is some(folder) {
-    var files = export.files(parsed.list, pricing)
-    files.push(export.File { name: "report.txt", contents: account })
+    files = export.files(parsed.list, pricing, account)
     output.save(options.list.path(), folder.path(), files, options.replace) catch e {
       return complain(not_written, "can't save to {folder.text()}: {e}")
     }

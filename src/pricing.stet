@@ -10,9 +10,21 @@ pub fn Pricing.quote(self, unit: Str, apartment: Apartment) -> Money? {
   @overrides.get(unit) else @tables.price(apartment)
 }
 
+// An apartment has an override exactly if it's sold or the tables miss its price.
+pub spec fn Pricing.matches(self, list: PriceList) -> Bool {
+  every unit, apartment in list {
+    if apartment.is_sold or not @tables.adds_up(apartment) {
+      @overrides.get(unit) == apartment.price
+    } else {
+      not @overrides.has(unit)
+    }
+  }
+}
+
 // This holds for any tables, so a poor search can only cost extra overrides.
 pub fn with_overrides(take tables: Tables, list: PriceList) -> Pricing {
   claim identical(result.tables, old tables)
+  claim result.matches(list)
   claim every unit, apartment in list { result.quote(unit, apartment) == apartment.price }
   claim every unit, apartment in list {
     result.overrides.has(unit)

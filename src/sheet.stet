@@ -1,7 +1,7 @@
 // Reads the sales gallery's spreadsheet. It refuses a cell that it would have to guess at.
 import csv
 import unicode
-import ./apartments { Apartment, PriceList }
+import ./apartments { Apartment, PriceList, have_no_semicolon }
 import ./columns { Columns, Unreadable, normalized }
 import ./money { Price }
 
@@ -10,6 +10,10 @@ pub data Sheet { list: PriceList, columns: Columns }
 type BadRow { problem: Text }
 
 pub fn parse(text: Str, feature_headings: [Text] = []) -> Sheet {
+  claim if succeeds {
+    every _, apartment in result.list { have_no_semicolon(apartment.features) }
+  }
+
   rows = filled_rows(text) catch e { fail Unreadable { problems: ["{e}"] } }
   (_, header) = rows.first() else fail Unreadable { problems: ["it's empty"] }
   found = columns.find(header, feature_headings)
@@ -153,6 +157,8 @@ fn find_flag_columns(rows: [(Int, List<Text>)], width: Int, found: Columns) -> S
 fn means_nothing(word: Str) -> Bool { word is "" | "no" | "none" | "n/a" | "-" | "0" }
 
 fn parse_features(row: [Text], found: Columns, flag_columns: Set<Int>) -> List<Text> {
+  claim if found.has_plain_headings() { have_no_semicolon(result) }
+
   var features = Set.of(words_in(found.cell(row, :features)))
   for (position, heading) in found.feature_columns {
     if not flag_columns.has(position) {
@@ -168,6 +174,8 @@ fn parse_features(row: [Text], found: Columns, flag_columns: Set<Int>) -> List<T
 // Semicolons separate the features in the saved files, so no name may have one. Normalizing turns a
 // Greek question mark into a semicolon, and so it comes before the split.
 fn words_in(cell: Str) -> List<Text> {
+  claim have_no_semicolon(result)
+
   listed = normalized(cell.replace("\n", ";").replace(",", ";").replace("|", ";"))
   var words = List<Text>()
   for part in listed.split(';') {

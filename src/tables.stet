@@ -23,9 +23,19 @@ pub spec fn cents_for_features(extras: [FeaturePremium], apartment: Apartment) -
   })
 }
 
+// The apartment's base, floor premium and feature premiums add up to its listed price.
+pub spec fn Tables.adds_up(self, apartment: Apartment) -> Bool {
+  @bases.get(apartment.plan) is some(base) and any band in @bands.list {
+    band.from <= apartment.floor <= band.to
+      and base.units + band.premium.units + cents_for_features(@extras, apartment)
+        == apartment.price.units
+  }
+}
+
 // Returns none if the tables don't have the apartment's plan or floor.
 pub fn Tables.price(self, apartment: Apartment) -> Money? {
   claim (result is none) == (not @covers(apartment))
+  claim (result == apartment.price) == @adds_up(apartment)
   claim if result is some(price) {
     every band in @bands.list {
       if band.from <= apartment.floor <= band.to {
