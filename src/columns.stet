@@ -36,11 +36,36 @@ pub fn normalized(text: Str) -> Text {
 pub fn find(header: [Text], feature_headings: [Text]) -> Columns {
   claim if succeeds { result.has_plain_headings() }
 
+  // A role's column has one of that role's headings.
+  claim if succeeds {
+    every role, position in result.by_role {
+      0 <= position < header.size and role_of(normalized(header[position])) == role
+    }
+  }
+
+  // No column that says what's sold is overlooked, whichever features are asked for.
+  claim if succeeds {
+    every position, written in header {
+      if role_of(normalized(written)) is some(role) and role is :status | :sold | :contract {
+        result.by_role.get(role) == position
+      }
+    }
+  }
+
   wanted = feature_headings.map(heading => normalized(heading))
   var columns = Columns { by_role: Map(), feature_columns: [], ignored: [] }
   var problems = List<Text>()
   for position, written in header {
     invariant not problems.is_empty() or columns.has_plain_headings()
+    invariant every role, at in columns.by_role {
+      0 <= at < position and role_of(normalized(header[at])) == role
+    }
+
+    invariant not problems.is_empty() or every at in 0..position {
+      if role_of(normalized(header[at])) is some(role) and role is :status | :sold | :contract {
+        columns.by_role.get(role) == at
+      }
+    }
 
     heading = normalized(written)
     if wanted.has(heading) or heading == "view" {
@@ -97,6 +122,7 @@ fn role_of(heading: Str) -> Role? {
 // A column that the spreadsheet doesn't have reads as blank.
 pub fn Columns.cell(self, row: [Text], role: Role) -> Str {
   from row
+  claim if @by_role.get(role) is some(at) { result == unicode.trim(row[at]) } else { result == "" }
 
   if @by_role.get(role) is some(position) { unicode.trim(row[position]) } else { "" }
 }

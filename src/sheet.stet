@@ -9,39 +9,92 @@ pub data Sheet { list: PriceList, columns: Columns }
 
 type BadRow { problem: Text }
 
+// A row's line number, and its cells.
+type Row = (Int, List<Text>)
+
 pub fn parse(text: Str, feature_headings: [Text] = []) -> Sheet {
   claim if succeeds {
     every _, apartment in result.list { have_no_semicolon(apartment.features) }
   }
 
+  claim if succeeds {
+    filled_rows(text) returns all
+      and all.size > 0
+      and identical(result.columns, columns.find(all[0].1, feature_headings))
+      and identical(result.list, parse_rows(all[1..], all[0].1.size, result.columns))
+  }
+
   rows = filled_rows(text) catch e { fail Unreadable { problems: ["{e}"] } }
   (_, header) = rows.first() else fail Unreadable { problems: ["it's empty"] }
   found = columns.find(header, feature_headings)
-  flag_columns = find_flag_columns(rows[1..], header.size, found)
+  Sheet { list: parse_rows(rows[1..], header.size, found), columns: found }
+}
 
+fn parse_rows(rows: [Row], width: Int, found: Columns) -> PriceList {
+  // Each row is one apartment, so none is lost or overwritten.
+  claim if succeeds {
+    result.size == rows.size and every i, entry in result.entry_list() {
+      describes(rows[i].1, found, entry.key, entry.value)
+    }
+  }
+
+  claim if succeeds and found.has_plain_headings() {
+    every _, apartment in result { have_no_semicolon(apartment.features) }
+  }
+
+  flag_columns = find_flag_columns(rows, width, found)
   var list = PriceList(), first_lines = Map<Text, Int>(), problems = List<Text>()
-  for (line, row) in rows[1..] {
-    (unit, apartment) = parse_row(row, header.size, found, flag_columns) catch bad {
+  for index, (line, row) in rows {
+    invariant every unit, _ in list { first_lines.has(unicode.name_key(unit)) }
+    invariant not problems.is_empty()
+      or (list.size == index and every i, entry in list.entry_list() {
+        describes(rows[i].1, found, entry.key, entry.value)
+      })
+
+    (unit, apartment) = parse_row(row, width, found, flag_columns) catch bad {
       problems.push("line {line}: {bad.problem}")
       continue
     }
 
-    first_line = first_lines.get_or_insert(unicode.name_key(unit), line)
-    if first_line != line {
+    key = unicode.name_key(unit)
+    if first_lines.get(key) is some(first_line) {
       problems.push("line {line}: unit {unit} is also on line {first_line}")
+    } else {
+      first_lines[key] = line
+      list[unit] = apartment
     }
-
-    list[unit] = apartment
   }
 
-  if rows.size == 1 { problems.push("it has no apartments") }
+  if rows.is_empty() { problems.push("it has no apartments") }
   if not problems.is_empty() { fail Unreadable { problems } }
-  Sheet { list, columns: found }
+  list
+}
+
+// Any one of these cells is enough to mark a sale.
+spec fn says_sold(row: [Text], found: Columns) -> Bool {
+  status = found.cell(row, :status)
+  sold = found.cell(row, :sold)
+  found.cell(row, :contract) != ""
+    or (status != ""
+      and normalized(status) is "sold" | "contracted" | "under contract" | "closed" | "settled")
+    or (sold != "" and normalized(sold) is "yes" | "y" | "true" | "1" | "x")
+}
+
+// An apartment's price comes from its own row, and from the contract price if there is one.
+spec fn describes(row: [Text], found: Columns, unit: Str, apartment: Apartment) -> Bool {
+  source: columns.Role = if found.cell(row, :contract) == "" { :price } else { :contract }
+  floor = found.cell(row, :floor)
+  unit == found.cell(row, :unit)
+    and (parsed_int(floor) == apartment.floor
+      or (apartment.floor == 0 and normalized(floor) is "g" | "ground"))
+    and apartment.plan == found.cell(row, :plan)
+    and apartment.is_sold == says_sold(row, found)
+    and money.parse_price(found.cell(row, source)) == apartment.price
 }
 
 // Returns each row that isn't blank, with its line number.
-fn filled_rows(text: Str) -> List<(Int, List<Text>)> {
-  var reader = csv.reader(text, separator_of(text)), rows = List<(Int, List<Text>)>()
+fn filled_rows(text: Str) -> List<Row> {
+  var reader = csv.reader(text, separator_of(text)), rows = List<Row>()
   while reader.next() {
     if is_filled(reader.row) { rows.push((reader.line, reader.row)) }
   }
@@ -72,6 +125,8 @@ fn starts_with_headings(text: Str, separator: csv.Separator) -> Bool {
 fn is_filled(row: [Text]) -> Bool { not row.all(cell => cell.is_blank()) }
 
 fn parse_row(row: [Text], width: Int, found: Columns, flag_columns: Set<Int>) -> (Text, Apartment) {
+  claim if succeeds { describes(row, found, result.0, result.1) }
+
   // A price with an unquoted comma spills into the next cell, and mustn't be read as its first
   // part.
   if row.size != width {
@@ -138,12 +193,14 @@ fn parse_sale(status: Str, sold: Str, contract: Str) -> Bool {
 }
 
 fn is_sold(row: [Text], found: Columns) -> Bool {
+  claim if succeeds { result == says_sold(row, found) }
+
   parse_sale(found.cell(row, :status), found.cell(row, :sold), found.cell(row, :contract))
 }
 
 // The feature columns that hold only yes or no. In any other, N may well be north. Sold rows have
 // no say, or they could rename the features in the tables.
-fn find_flag_columns(rows: [(Int, List<Text>)], width: Int, found: Columns) -> Set<Int> {
+fn find_flag_columns(rows: [Row], width: Int, found: Columns) -> Set<Int> {
   var flags = Set.of(found.feature_columns.map(column => column.0))
   for (_, row) in rows {
     // A bad row is reported when it's parsed.

@@ -66,6 +66,35 @@ test "a sold apartment's price is its contract price" {
     == [(true, "480"), (true, "500"), (true, "470"), (false, "500"), (false, "500")]
 }
 
+test "the contract price is found under its heading, wherever that is" {
+  cells: List<(Text, Text)> = [
+    (each("unit", "Apartment", "apt", "flat", "Unit No", "unit_number"), "7"),
+    (each("floor", "level", "storey"), "3"),
+    (each("plan", "floor plan", "floorplan", "layout", "type"), "A"),
+    (each("price", "List Price"), "500"),
+  ]
+
+  var all = copy cells
+  all.insert(each(0..5), (" Contract  Price", "480"))
+  text = "{all.map(cell => cell.0).join(",")}\n{all.map(cell => cell.1).join(",")}"
+  expect parse(text).list["7"] == Apartment { floor: 3, plan: "A", price: 480, is_sold: true }
+}
+
+test "each word for a sale is understood, and a doubtful cell is refused" {
+  header = "unit,floor,plan,price,availability,sold,contract price\n1,1,A,500,"
+  sold = each("Sold,,", "contracted,,", "Under Contract,,", "closed,,", "settled,,", ",Y,", ",x,")
+  expect parse(header + sold).list["1"].is_sold
+  unsold = each(",,", "available,,", "For Sale,,", "unsold,,", "reserved,,", "held,n,", ",-, ")
+  expect not parse(header + unsold).list["1"].is_sold
+  expect problems_in(header + ",maybe,")
+    == ["line 2: the sold column has \"maybe\": write yes or no"]
+
+  // The list price never stands in for a contract price that can't be read.
+  for cells in ["sold,,TBC", "sold,,0", ",no,480", "sold,no,"] {
+    expect problems_in(header + cells).size == 1
+  }
+}
+
 test "a column that says what's sold can't be taken for a feature" {
   heading = each("Status", "availability", "Sold", "Contract_Price")
   expect problems_in("unit,floor,plan,price,{heading}\n1,1,A,500,", [heading])
