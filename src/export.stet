@@ -8,7 +8,7 @@ import ./bands { Bands }
 import ./money { Money, cents_in, plain }
 import ./pricing { Pricing }
 import ./sales_system { Saved, amount, cell, rows_in }
-import ./tables { FeaturePremium, Tables }
+import ./tables { FeaturePremium, Tables, has_plain_names }
 
 pub data File { name: Text, contents: Text }
 
@@ -27,12 +27,6 @@ pub fn files(list: PriceList, pricing: Pricing, report: Str) -> List<File> {
 
   proof faithful_files_are_right(sales_system.load(written), pricing, list)
   written
-}
-
-pub spec fn has_plain_names(extras: [FeaturePremium]) -> Bool {
-  every extra in extras {
-    extra.features.size > 0 and have_no_semicolon(extra.features)
-  }
 }
 
 fn bases_csv(bases: Map<Text, Money>) -> Text {

@@ -30,6 +30,10 @@ pub fn recast(list: PriceList) -> Pricing {
     apartments.for_sale(list),
     result.tables.extras.map(extra => extra.features),
   )
+  claim if every _, apartment in list { apartments.have_no_semicolon(apartment.features) } {
+    tables.has_plain_names(result.tables.extras)
+  }
+
   claim identical(result.tables, find_tables(apartments.for_sale(list)))
 
   pricing.with_overrides(find_tables(apartments.for_sale(list)), list)

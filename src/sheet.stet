@@ -1,4 +1,6 @@
 // Reads the sales gallery's spreadsheet. It refuses a cell that it would have to guess at.
+part proofs/sheet
+
 import csv
 import unicode
 import ./apartments { Apartment, PriceList, have_no_semicolon }
@@ -42,7 +44,24 @@ fn parse_rows(rows: [Row], width: Int, found: Columns) -> PriceList {
     every _, apartment in result { have_no_semicolon(apartment.features) }
   }
 
-  flag_columns = find_flag_columns(rows, width, found)
+  claim if succeeds {
+    every row in rows {
+      is_for_sale(row.1, width, found) == not says_sold(row.1, found)
+    }
+  }
+
+  // The rows for sale are read as they would be by themselves.
+  claim if succeeds {
+    unsold = rows_for_sale(rows, width, found)
+    flags = find_flag_columns(unsold, found)
+    offered = result.values().filter(each => not each.is_sold)
+    offered.size == unsold.size and every i, cells in unsold {
+      identical(apartment_in(cells, width, found, flags), some(offered[i]))
+    }
+  }
+
+  for_sale = rows_for_sale(rows, width, found)
+  flag_columns = find_flag_columns(for_sale, found)
   var list = PriceList(), first_lines = Map<Text, Int>(), problems = List<Text>()
   for index, (line, row) in rows {
     invariant every unit, _ in list { first_lines.has(unicode.name_key(unit)) }
@@ -50,6 +69,19 @@ fn parse_rows(rows: [Row], width: Int, found: Columns) -> PriceList {
       or (list.size == index and every i, entry in list.entry_list() {
         describes(rows[i].1, found, entry.key, entry.value)
       })
+
+    invariant not problems.is_empty() or every i, entry in list.entry_list() {
+      identical(apartment_in(rows[i].1, width, found, flag_columns), some(entry.value))
+        and is_for_sale(rows[i].1, width, found) == not entry.value.is_sold
+    }
+
+    spec offered = list.values().filter(each => not each.is_sold)
+
+    invariant not problems.is_empty() or offered.size == count_for_sale(rows, index, width, found)
+    invariant not problems.is_empty() or every k, each in offered {
+      k < for_sale.size
+        and identical(apartment_in(for_sale[k], width, found, flag_columns), some(each))
+    }
 
     (unit, apartment) = parse_row(row, width, found, flag_columns) catch bad {
       problems.push("line {line}: {bad.problem}")
@@ -61,7 +93,11 @@ fn parse_rows(rows: [Row], width: Int, found: Columns) -> PriceList {
       problems.push("line {line}: unit {unit} is also on line {first_line}")
     } else {
       first_lines[key] = line
+      prove identical(apartment_in(row, width, found, flag_columns), some(apartment))
+      prove is_for_sale(row, width, found) == not apartment.is_sold
+      spec grown = list.values() + [apartment]
       list[unit] = apartment
+      prove not problems.is_empty() or identical(list.values(), grown)
     }
   }
 
@@ -198,13 +234,41 @@ fn is_sold(row: [Text], found: Columns) -> Bool {
   parse_sale(found.cell(row, :status), found.cell(row, :sold), found.cell(row, :contract))
 }
 
+// A bad row is left out here, and reported when it's parsed.
+fn is_for_sale(row: [Text], width: Int, found: Columns) -> Bool {
+  row.size == width and not (is_sold(row, found) catch _ { true })
+}
+
+fn rows_for_sale(rows: [Row], width: Int, found: Columns) -> List<List<Text>> {
+  claim result.size == count_for_sale(rows, rows.size, width, found)
+  claim every i, row in rows {
+    if is_for_sale(row.1, width, found) {
+      at = count_for_sale(rows, i, width, found)
+      at < result.size and identical(result[at], row.1)
+    }
+  }
+
+  var kept = List<List<Text>>()
+  for index, (_, row) in rows {
+    invariant kept.size == count_for_sale(rows, index, width, found)
+    invariant every i in 0..index {
+      if is_for_sale(rows[i].1, width, found) {
+        at = count_for_sale(rows, i, width, found)
+        at < kept.size and identical(kept[at], rows[i].1)
+      }
+    }
+
+    if is_for_sale(row, width, found) { kept.push(row) }
+  }
+
+  kept
+}
+
 // The feature columns that hold only yes or no. In any other, N may well be north. Sold rows have
 // no say, or they could rename the features in the tables.
-fn find_flag_columns(rows: [Row], width: Int, found: Columns) -> Set<Int> {
+fn find_flag_columns(for_sale: [List<Text>], found: Columns) -> Set<Int> {
   var flags = Set.of(found.feature_columns.map(column => column.0))
-  for (_, row) in rows {
-    // A bad row is reported when it's parsed.
-    if row.size != width or (is_sold(row, found) catch _ { true }) { continue }
+  for row in for_sale {
     flags.retain(position => yes_or_no(normalized(row[position])) is not none)
   }
 

@@ -103,6 +103,68 @@ test "a column that says what's sold can't be taken for a feature" {
     == ["type: loft"]
 }
 
+table Scrap  | text: Str {
+  yes        | "yes"
+  n          | "N"
+  sea        | "Sea"
+  comma      | ","
+  semicolon  | ";"
+  bar        | "|"
+  tab        | "\t"
+  quote      | "\""
+  line_break | "\r\n"
+}
+
+type Cell = List<Scrap> where it.size <= 3
+type Sale = unsold | by_status | by_flag | by_contract
+data Draft { sale: Sale, features: Cell, view: Cell, deck: Cell, notes: List<Scrap> }
+
+fn written(drafts: [Draft], separator: csv.Separator) -> Text {
+  var writer = csv.Writer.for_programs(separator)
+  writer.write_row([
+    "unit",
+    "floor",
+    "plan",
+    "price",
+    "status",
+    "sold",
+    "contract price",
+    "features",
+    "view",
+    "deck",
+    "notes, if any; or|and",
+  ])
+
+  for index, draft in drafts {
+    marks: List<Text> = match draft.sale {
+      :unsold => ["", "", ""]
+      :by_status => ["sold", "", ""]
+      :by_flag => ["", "yes", ""]
+      :by_contract => ["", "", "450"]
+    }
+
+    for cell in ["{index}", "1", "A", "500"] { writer.write_cell(cell) }
+    for cell in marks { writer.write_cell(cell) }
+    for cell in [draft.features[..], draft.view, draft.deck, draft.notes] {
+      writer.write_cell(cell.map(scrap => scrap.text).join(""))
+    }
+
+    writer.end_row()
+  }
+
+  writer.take_text()
+}
+
+// The proof of this starts from the cells. This starts from the text, and expects it to be read.
+test "sold rows never change how the others are read" (drafts: List<Draft>) {
+  unsold = drafts.filter(draft => draft.sale == :unsold)
+  if unsold.is_empty() { return }
+  all = parse(written(drafts, separators[each(0..4)]), ["deck"]).list
+  expect apartments.for_sale(all) == parse(written(unsold, ','), ["deck"]).list.values()
+  expect all.values().map(each => each.price == 450)
+    == drafts.map(each => each.sale == :by_contract)
+}
+
 test "every bad row is reported, with its line" {
   expect problems_in(
     "unit,floor,plan,price,status,contract price\n1a,1,A,5,,\n1A,1,A,5,,\n,1,A,5,,\n4,PH,A,5,,\n"

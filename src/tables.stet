@@ -1,5 +1,5 @@
 // The sales system's tables, and how it builds a price from them.
-import ./apartments { Apartment }
+import ./apartments { Apartment, have_no_semicolon }
 import ./bands { Bands }
 import ./money { Money }
 
@@ -10,6 +10,13 @@ pub data Tables { bases: Map<Text, Money>, bands: Bands, extras: List<FeaturePre
 
 pub spec fn Tables.covers(self, apartment: Apartment) -> Bool {
   @bases.has(apartment.plan) and @bands.covers(apartment.floor)
+}
+
+// Each row's features can be told apart once they're joined into one cell.
+pub spec fn has_plain_names(extras: [FeaturePremium]) -> Bool {
+  every extra in extras {
+    extra.features.size > 0 and have_no_semicolon(extra.features)
+  }
 }
 
 // Each row is charged once, to an apartment that has all of its features.
