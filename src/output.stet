@@ -6,6 +6,30 @@ import system
 import ./export { File }
 
 pub fn save(input: Path, folder: Path, files: [File], may_replace: Bool) {
+  claim never uses files except [
+    files.read,
+    file_trees.save_tree_with,
+    file_trees.TreeWriter.add_file,
+  ]
+  claim file_trees.save_tree_with.calls.size <= 1
+  claim if succeeds { file_trees.save_tree_with returned _ }
+  claim before file_trees.save_tree_with(to, _, _) {
+    to == folder and any io.is_within(a, b) returned false { a == input and b == folder }
+  }
+
+  // A folder is only replaced on request, and if it was seen to hold just the results' names.
+  claim before file_trees.save_tree_with(_, options, _) {
+    if options.replace_target {
+      may_replace and any io.list_names(listed) returned names {
+        listed == folder
+          and (every name in names {
+            any file in files { file.name == name }
+          })
+          and every file in files { names.has(file.name) }
+      }
+    }
+  }
+
   if io.is_within(input, folder) {
     fail error.other("the folder holds the price list; choose another folder")
   }
