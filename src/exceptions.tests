@@ -1,5 +1,5 @@
 import ./infer
-import ./towers { list_of }
+import ./towers { Shape, list_of }
 
 test "tells typing errors from other exceptions, and leaves sold apartments out" {
   list = list_of(
@@ -19,4 +19,22 @@ test "tells typing errors from other exceptions, and leaves sold apartments out"
     "12 false would fit without sea",
     "13 false would fit as plan B",
   ]
+}
+
+test "in a full tower, just the prices that gained or lost a zero are likely typing errors" {
+  shape = Shape { floors: 20, stacks: 6, plans: 3, scattered_features: 2, percent_sold: 20 }
+  tower = towers.build(shape, each(0..10))
+  var list = copy tower.list, mistyped = List<Text>()
+  for index, unit in tower.list.keys() {
+    if index % 17 != 3 or list[unit].is_sold { continue }
+    cents = list[unit].price.units
+    list[unit].price = Money.units(if index % 2 == 0 { cents * 10 } else { cents / 10 })
+    mistyped.push(unit)
+  }
+
+  found = find(list, infer.recast(list))
+  expect found.map(each => each.unit) == mistyped
+  for each in found {
+    expect each.is_likely_typo and each.expected == tower.list[each.unit].price
+  }
 }

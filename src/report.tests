@@ -44,6 +44,25 @@ test "reports the pattern, inseparable features, typing errors and exceptions" {
     """
 }
 
+test "features are reported as inseparable exactly when the same apartments for sale have them" {
+  // Each feature's bits say which of three apartments for sale have it.
+  owners: List<(Text, Int)> = [("f", each(1..8)), ("g", each(1..8)), ("h", each(1..8))]
+  var text = "unit,floor,plan,price,status,features\nsold,1,A,450,sold,f\n"
+  for unit in 0..3 {
+    names = owners.filter(((_, bits)) => (bits >> unit) % 2 == 1).map(owner => owner.0)
+    text.add("{unit},1,A,{500 + 10 * names.size},,{names.join(";")}\n")
+  }
+
+  expected = owners
+    .group_by(owner => owner.1)
+    .values()
+    .filter(group => group.size > 1)
+    .map(group => group.map(owner => owner.0).join(" + "))
+  report = report_for(text)
+  lines = report.lines().filter(line => line.contains("inseparable"))
+  expect lines.map(line => "{line.trim().cut_text("  ").0}") == expected
+}
+
 test "says so when there's no pattern, or no way to mark a sale" {
   expect report_for("unit,floor,plan,price,sold\n1,1,A,5,yes").contains("Nothing is for sale")
   noise = report_for("unit,floor,plan,price\n1,1,A,51\n2,1,A,62\n3,1,A,73")
