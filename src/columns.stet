@@ -57,9 +57,6 @@ pub fn find(header: [Text], feature_headings: [Text]) -> Columns {
   var problems = List<Text>()
   for position, written in header {
     invariant not problems.is_empty() or columns.has_plain_headings()
-    invariant every role, at in columns.by_role {
-      0 <= at < position and role_of(normalized(header[at])) == role
-    }
 
     invariant not problems.is_empty() or every at in 0..position {
       if role_of(normalized(header[at])) is some(role) and role is :status | :sold | :contract {

@@ -74,6 +74,8 @@ fn csv_text(take header: List<Text>, take rows: List<List<Text>>) -> Text {
   rows.insert(0, header)
   for index, row in rows {
     invariant not writer.escapes_formulas() and writer.separator_byte() == ','
+
+    // What has been written so far reads back as the rows before this one.
     invariant csv.is_written_table(writer.pending_text(), rows[..index], ',', false)
 
     spec before = writer

@@ -38,9 +38,6 @@ pub fn groups(apartments: [Apartment]) -> List<List<Text>> {
   var found = List<List<Text>>()
   for name in names(apartments) {
     invariant every group in found { group.size > 0 }
-    invariant every group in found {
-      every a in group { occurs(apartments, a) }
-    }
 
     invariant every group in found {
       every a in group { always_together(apartments, group[0], a) }

@@ -50,28 +50,15 @@ proof fn amount_reads_back(cents: Int) {
   claim cents_in(text) == cents
   claim if text.ends_with(".00") { cents_in(text[..text.size - 3]) == cents }
 
+  // Without its point, the text has the digits of the number of cents.
   size = max(cents, -cents)
-  sign: [u8] = if cents < 0 { "-" } else { "" }
   whole = decimal(size / 100)
   tens = u8('0' + size % 100 / 10)
   ones = u8('0' + size % 10)
   prove pow10(2) == 100
   prove zero_padded(size % 100, 2) == [tens, ones]
-  prove text == sign + whole + ['.', tens, ones]
   decimal_back(size / 100)
-  prove value_of_digits(whole + [tens], 10) == size / 10
   prove value_of_digits(whole + [tens] + [ones], 10) == size
-  prove text[..text.size - 3] == sign + whole
-  prove text[..text.size - 3] + text[text.size - 2..] == sign + (whole + [tens] + [ones])
-  signed_digits_read_back(sign, whole)
-  signed_digits_read_back(sign, whole + [tens] + [ones])
-}
-
-proof fn signed_digits_read_back(sign: [u8], digits: [u8]) {
-  require sign == "" or sign == "-", digits.size > 0, every c in digits { '0' <= c <= '9' }
-  claim parsed_int(sign + digits) == value_of_digits(digits, 10) * (if sign == "" { 1 } else { -1 })
-
-  prove (sign + digits)[sign.size..] == digits
 }
 
 // Writes an amount for a person, as in 650,000.

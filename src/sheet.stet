@@ -249,15 +249,7 @@ fn rows_for_sale(rows: [Row], width: Int, found: Columns) -> List<List<Text>> {
   }
 
   var kept = List<List<Text>>()
-  for index, (_, row) in rows {
-    invariant kept.size == count_for_sale(rows, index, width, found)
-    invariant every i in 0..index {
-      if is_for_sale(rows[i].1, width, found) {
-        at = count_for_sale(rows, i, width, found)
-        at < kept.size and identical(kept[at], rows[i].1)
-      }
-    }
-
+  for (_, row) in rows {
     if is_for_sale(row, width, found) { kept.push(row) }
   }
 
@@ -282,6 +274,11 @@ fn parse_features(row: [Text], found: Columns, flag_columns: Set<Int>) -> List<T
 
   var features = Set.of(words_in(found.cell(row, :features)))
   for (position, heading) in found.feature_columns {
+    // The proof only just passes without this.
+    invariant if found.has_plain_headings() {
+      every name in features { not name.bytes.has(';') }
+    }
+
     if not flag_columns.has(position) {
       for word in words_in(row[position]) { features.add("{heading}: {word}") }
     } else if yes_or_no(normalized(row[position])) == true {

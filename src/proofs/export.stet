@@ -44,7 +44,7 @@ proof fn same_charges(rows: [List<List<u8>>], extras: [FeaturePremium], apartmen
   if extras.size > 0 {
     last = extras.size - 1
     same_charges(rows[..last], extras[..last], apartment)
-    names_read_back(extras[last].features)
+    names_read_back(extras[last].features)  // This is why no name may have a semicolon.
   }
 }
 
@@ -59,6 +59,5 @@ proof fn faithful_files_are_right(saved: Saved, pricing: Pricing, list: PriceLis
   prove every unit, apartment in list { saved.reproduces(unit, apartment) } by {
     same_charges(saved.extras, pricing.tables.extras, apartment)
     prove saved.adds_up(apartment) == pricing.tables.adds_up(apartment)
-    prove saved.has_override(unit) == pricing.overrides.has(unit)
   }
 }
