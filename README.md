@@ -50,20 +50,48 @@ the tables with the fewest exceptions, bands and premiums (src/simplify.stet). A
 apartments takes about 2 seconds, and one of 100,000 about 90.
 
 ## What's proved
-These hold for every list, in each run that finishes:
-- The tables and overrides give every apartment exactly its listed price.
+These hold for every list that's accepted, in each run that finishes.
+
+**The saved files.** src/sales_system.stet describes how a sales system reads the CSV text and adds
+up a price, apart from the code that writes it. By that description:
+- The tables and overrides give every apartment exactly its listed price, to the cent.
 - No floor is in two bands.
-- Every sold apartment has an override at its contract price. One that's for sale has an override
-  only if the tables miss its price.
-- Two lists that differ only in their sold apartments get the same tables.
-- Each feature of an apartment for sale is in one row of the premiums, and two features share a row
-  exactly when the same apartments for sale have them.
+- Every sold apartment has an override at its contract price, with the reason `sold`. One that's for
+  sale has an override only if the tables miss its price.
+
+This proof runs from the apartments as they were read to the text that's handed over to be saved.
+The files' headings, and putting that text on the disk, are only tested.
+
+**The tables.**
+- They have the plan and the floor of every apartment for sale.
+- Each feature of an apartment for sale is in one row of the premiums, and no other feature is. Two
+  share a row exactly when the same apartments for sale have them.
+- Two spreadsheets with the same headings, and the same rows for sale in the same order, get the
+  same tables, whatever their sold rows hold. A bad sold row can still have a list refused.
+
+**The rows.**
+- Each row is one apartment, with that row's unit, floor and plan.
+- It's sold exactly when its status or sold cell says so, or it has a contract price. No column that
+  is recognized as one of those three is overlooked.
+- Its price is read from its contract price if it has one, and otherwise from its price.
+
+The proofs about rows start once the text has been split into cells. Splitting it, recognizing a
+heading, ignoring a word's case and spacing, turning `$650,000` into an amount and reading which
+features a row has are only tested. So is that a good list is accepted.
+
+**Other files.** The only thing that a run writes is the results, and only after it has checked that
+the price list isn't in their folder. It replaces a folder only if it saw just the five results'
+names there. The folder is checked and then swapped, so a file that another program puts there in
+between is lost.
 
 ## What's only tested
-- Reading the spreadsheet, adding up a price from the tables, and writing the files. A script
-  rebuilds 4,000 prices from the saved files by its own arithmetic.
+- Where the proofs above stop. Two scripts rebuild every price from the saved files, with Python's
+  own CSV reader and arithmetic. One has 4,000 apartments. The other has 200 small lists with cents,
+  discounts and awkward names, and runs each again without its sold rows.
 - That the pattern is the right one. The search isn't sure to find the simplest tables, so it's
-  tested on towers that were generated from known ones.
-- The report, including which prices it calls typing errors.
-- That a crash or a full disk leaves the old results or the new ones, and that other files are safe.
+  tested on towers that were generated from known ones, and its costs against those in NOTES.md.
+- That the order of the rows doesn't matter, and that whole prices give whole amounts.
+- The report, including which features it calls inseparable and which prices typing errors.
+- That nothing is replaced without `--replace`, and that a crash, a full disk or a second run leaves
+  the old results or the new ones.
 - That it doesn't panic. The search's indexes and sums are checked as it runs.
