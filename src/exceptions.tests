@@ -38,3 +38,14 @@ test "in a full tower, just the prices that gained or lost a zero are likely typ
     expect each.is_likely_typo and each.expected == tower.list[each.unit].price
   }
 }
+
+test "an extra zero is a likely typing error, even where the tables can't say what was meant" {
+  // Nothing else on floor 3 shows that its premium is 10,000.
+  list = list_of([
+    "1,A,,500000", "1,A,,500000", "2,A,,505000", "2,A,,505000",
+    "3,A,,5100000", "4,A,,515000", "4,A,,515000",
+  ])
+
+  expect find(list, infer.recast(list)).map(each => (each.unit, each.is_likely_typo))
+    == [("5", true)]
+}
