@@ -1,3 +1,4 @@
+import random
 import ./infer
 import ./towers { Shape, list_of }
 
@@ -48,4 +49,36 @@ test "an extra zero is a likely typing error, even where the tables can't say wh
 
   expect find(list, infer.recast(list)).map(each => (each.unit, each.is_likely_typo))
     == [("5", true)]
+}
+
+// Here the tables often miss the price that was meant: it was an exception already, or nothing
+// else is for sale on its floor.
+test "in a sparse, uneven tower too, a digit too many or too few is a likely typing error" {
+  shape = Shape {
+    floors: 30,
+    stacks: 3,
+    plans: 2,
+    scattered_features: 2,
+    band_height: 1,
+    percent_odd: 15,
+    percent_sold: 40,
+  }
+
+  seed = each(0..20)
+  tower = towers.build(shape, seed)
+  var list = copy tower.list, mistyped = List<Text>(), rng = random.new(seed)
+  for unit, edit apartment in list {
+    // Some odd prices have gained a zero already, which a second slip could undo.
+    planned = tower.tables.price(apartment) else panic("the tables cover the tower")
+    if apartment.is_sold or apartment.price == planned * 10 or not rng.chance(0.1) { continue }
+    var digits = money.plain(apartment.price).into_bytes()
+    at = rng.between(1, digits.size - 1)
+    if rng.chance(0.5) { digits.insert(at, u8('0' + rng.below(10))) } else { _ = digits.remove(at) }
+    apartment.price = Money(digits.to_int() else panic("it's all digits"))
+    mistyped.push(unit)
+  }
+
+  found = find(list, infer.recast(list))
+  expect mistyped.filter(unit => not found.any(each => each.unit == unit and each.is_likely_typo))
+    == []
 }
