@@ -35,7 +35,8 @@
   feature before a new band. Of aspects that cover every apartment, the cheapest usually costs 0.
 - A likely typing error differs from the tables' price by its zeros, an extra or missing digit, or
   two neighboring digits swapped. One wrong digit counts only if it moves the price by a tenth or
-  more, or makes it less round than the prices that fit.
+  more, or makes it less round than the prices that fit. A price that's over five times the tables'
+  price, or under a fifth of it, counts whatever its digits are.
 - A plan or feature is called a possible misspelling if one or two apartments have it, and a more
   common one has the same amount and a name that differs only in case or, from four letters up, by
   one keystroke.

@@ -5,6 +5,7 @@ import ./apartments { Apartment }
 import ./linear { Equation, Solver, Vector }
 import ./model { Model }
 import ./modular { Residue }
+import ./typos
 
 // An equation that we'd like to hold, and what it costs if its left side is too high or too low.
 data Goal { equation: Equation, if_over: Int, if_under: Int }
@@ -33,7 +34,7 @@ pub fn Search.new(model: Model) -> Search {
   var goals = List<Goal>()
   for index, equation in model.price_equations() {
     apartment = model.apartments[index]
-    is_wild = is_out_of_scale(apartment.price.units, typical[apartment.plan])
+    is_wild = typos.is_out_of_scale(apartment.price.units, typical[apartment.plan])
     cost = if is_wild { out_of_scale_cost } else { exception_cost }
     goals.push(Goal { equation, if_over: cost, if_under: cost })
   }
@@ -48,8 +49,6 @@ pub fn Search.new(model: Model) -> Search {
 
   Search { goals, largest_amount: model.largest_amount() }
 }
-
-fn is_out_of_scale(price: Int, typical: Int) -> Bool { price > typical * 5 or typical > price * 5 }
 
 // Each plan's median price. Of two middle prices it takes the one that's nearer the whole tower's,
 // since a plan may have just two apartments, one of which is mistyped.

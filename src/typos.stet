@@ -7,6 +7,7 @@ pub table Slip   | description: Str {
   missing_digit  | "a missing digit"
   swapped_digits | "two digits swapped"
   wrong_digit    | "one wrong digit"
+  out_of_scale   | "so far off that a digit may be extra or missing"
 }
 
 pub fn find_slip(listed: Money, expected: Money) -> Slip? {
@@ -14,7 +15,14 @@ pub fn find_slip(listed: Money, expected: Money) -> Slip? {
   typed = listed.text()
   meant = expected.text()
   if significant_digits(typed) == significant_digits(meant) { return :shifted }
-  one_keystroke(typed.char_list(), meant.char_list())
+  if one_keystroke(typed.char_list(), meant.char_list()) is some(slip) { return slip }
+
+  // The price that was meant may not be the tables' own, and then its digits can't be compared.
+  if is_out_of_scale(listed.units, expected.units) { :out_of_scale } else { none }
+}
+
+pub fn is_out_of_scale(price: Int, typical: Int) -> Bool {
+  price > typical * 5 or typical > price * 5
 }
 
 // The one slip that would turn `meant` into `typed`. It works for a name's letters too.

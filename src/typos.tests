@@ -4,10 +4,12 @@ test "recognizes each kind of slip" {
   expect find_slip(64_000, 654_000) == :missing_digit
   expect find_slip(each(645_000, 564_000, 650_400), 654_000) == :swapped_digits
   expect find_slip(each(954_000, 654_000.01), 654_000) == :wrong_digit
+  expect find_slip(each(6_590_000, 65_900, 3_270_001, 130_799), 654_000) == :out_of_scale
 }
 
 test "other differences aren't slips" {
   expect find_slip(each(654_000, 679_000, 456_000, 1_000_000), 654_000) is none
+  expect find_slip(each(3_270_000, 130_800), 654_000) is none
   expect find_slip(654_000, each(0, -654_000)) is none
 }
 
