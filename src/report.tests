@@ -77,3 +77,9 @@ test "any list can be reported" (list: apartments.PriceList) {
   parsed = Sheet { list, columns: sheet.parse("unit,floor,plan,price\n1,1,A,5").columns }
   expect write(parsed, infer.recast(list)).starts_with(list.size.with_commas())
 }
+
+test "a column with no heading is named if it holds anything" {
+  list = "unit,floor,plan,price,status,,\n1,1,A,500,,,\n2,1,A,450,,SOLD,\n3,1,A,450,,SOLD,"
+  expect report_for(list).lines()[1]
+    == "Columns that weren't used (see --feature): column 6 (no heading)."
+}
