@@ -83,3 +83,23 @@ test "a column with no heading is named if it holds anything" {
   expect report_for(list).lines()[1]
     == "Columns that weren't used (see --feature): column 6 (no heading)."
 }
+
+test "a cell that holds anything is either read, or in a column that the report names" {
+  heading = each("", " ", "\u{a0}", "_", "Agent", "Sold Price", "features", "view")
+  position = each(0..=5)
+  filled_row = each(1..=2)
+  plain: List<Text> = ["unit,floor,plan,price,status", "1,1,A,500,", "2,1,A,450,sold"]
+  var wider = ""
+  for index, line in plain {
+    var cells = line.split(',').map(cell => Text(cell))
+    cells.insert(
+      position,
+      if index == 0 { heading } else if index == filled_row { "x" } else { "" },
+    )
+    wider.add("{cells.join(",")}\n")
+  }
+
+  is_read = sheet.parse(wider).list != sheet.parse(plain.join("\n")).list
+  is_named = report_for(wider).contains("Columns that weren't used")
+  expect is_read != is_named
+}
