@@ -20,7 +20,7 @@ const required_roles: List<Role> = [:unit, :floor, :plan, :price]
 pub data Columns {
   by_role: Map<Role, Int>,
   feature_columns: List<(Int, Text)>,  // Each one's position and heading.
-  ignored: List<Text>,
+  ignored: List<Int>,
 }
 
 pub spec fn Columns.has_plain_headings(self) -> Bool {
@@ -83,8 +83,8 @@ pub fn find(header: [Text], feature_headings: [Text]) -> Columns {
       }
 
       columns.by_role[role] = position
-    } else if not heading.is_empty() {
-      columns.ignored.push(written)
+    } else {
+      columns.ignored.push(position)
     }
   }
 

@@ -57,8 +57,8 @@ fn summary(parsed: Sheet, evidence: Evidence) -> Text {
     lines.push("There's no status column, so every apartment counts as for sale.")
   }
 
-  if not parsed.columns.ignored.is_empty() {
-    lines.push("Columns that weren't used (see --feature): {parsed.columns.ignored.join(", ")}.")
+  if not parsed.unused_columns.is_empty() {
+    lines.push("Columns that weren't used (see --feature): {parsed.unused_columns.join(", ")}.")
   }
 
   paragraph(lines)

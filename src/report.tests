@@ -74,7 +74,7 @@ test "control characters don't reach the terminal" {
 }
 
 test "any list can be reported" (list: apartments.PriceList) {
-  parsed = Sheet { list, columns: sheet.parse("unit,floor,plan,price\n1,1,A,5").columns }
+  parsed = Sheet { ..sheet.parse("unit,floor,plan,price\n1,1,A,5"), list }
   expect write(parsed, infer.recast(list)).starts_with(list.size.with_commas())
 }
 

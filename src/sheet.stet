@@ -7,7 +7,7 @@ import ./apartments { Apartment, PriceList, have_no_semicolon }
 import ./columns { Columns, Unreadable, normalized }
 import ./money { Price }
 
-pub data Sheet { list: PriceList, columns: Columns }
+pub data Sheet { list: PriceList, columns: Columns, unused_columns: List<Text> }
 
 type BadRow { problem: Text }
 
@@ -29,7 +29,16 @@ pub fn parse(text: Str, feature_headings: [Text] = []) -> Sheet {
   rows = filled_rows(text) catch e { fail Unreadable { problems: ["{e}"] } }
   (_, header) = rows.first() else fail Unreadable { problems: ["it's empty"] }
   found = columns.find(header, feature_headings)
-  Sheet { list: parse_rows(rows[1..], header.size, found), columns: found }
+  list = parse_rows(rows[1..], header.size, found)
+  unused_columns = found.ignored.filter_map(position => column_name(rows, position))
+  Sheet { list, columns: found, unused_columns }
+}
+
+// Returns none for a column that's blank from its heading down, as an export's last ones often are.
+fn column_name(rows: [Row], position: Int) -> Text? {
+  cells = rows.map(((_, row)) => row[position])
+  if cells.all(cell => cell.is_blank()) { return none }
+  if cells[0].is_blank() { "column {position + 1} (no heading)" } else { cells[0] }
 }
 
 fn parse_rows(rows: [Row], width: Int, found: Columns) -> PriceList {
