@@ -17,3 +17,5 @@ test "a written price reads back the same" (price: Price) {
 
 expect plain(-12.5) == "-12.50"
 expect signed(25_000) == "+25,000" and signed(-250_000.1) == "-250,000.10" and signed(0) == "0"
+
+expect parse_price("€\u{a0}650,000") == 650_000

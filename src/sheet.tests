@@ -202,3 +202,13 @@ test "damaged input is read or refused, and never panics" (position: u16, new_ch
   if new_char is some(char) { chars[index] = char } else { chars.truncate(index) }
   _ = problems_in(chars.map(char => "{char}").join(""))
 }
+
+test "a no-break space, as in text that was pasted from a page, is a space" {
+  sheet = parse(
+    "unit,floor,plan,price,features,Contract\u{a0}Price\n"
+      + "1,1,A,500,sea view,\n2,1,A,500,Sea\u{a0}view,450"
+  )
+
+  expect sheet.list["2"]
+    == Apartment { floor: 1, plan: "A", features: ["sea view"], price: 450, is_sold: true }
+}
