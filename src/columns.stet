@@ -29,7 +29,7 @@ pub spec fn Columns.has_plain_headings(self) -> Bool {
 
 // Case, underscores and extra spaces don't matter in a heading, a status or a feature.
 pub fn normalized(text: Str) -> Text {
-  unicode.name_key(text).replace("_", " ").words().list().join(" ")
+  unicode.words(unicode.name_key(text).replace("_", " ")).join(" ")
 }
 
 // A column called "view" holds features, and so does each one that's in `feature_headings`.

@@ -1,4 +1,5 @@
 // Amounts of money, and how people write them.
+import unicode
 
 pub type Money = Decimal(2)
 
@@ -13,7 +14,7 @@ const currency_signs: List<Text> = ["$", "€", "£", "¥", "₹", "₩", "₪",
 // ways, such as 650.000 or 650,00.
 pub fn parse_price(text: Str) -> Price? {
   sign = currency_signs.first_where(each => text.starts_with(each))
-  number = if sign is some(found) { text.trim_prefix(found).trim() } else { text }
+  number = if sign is some(found) { unicode.trim(text.trim_prefix(found)) } else { text }
   (whole, fraction) = number.cut('.')
   if not is_whole_number(whole) { return none }
   if fraction is some(cents) and not (is_digits(cents) and cents.size <= 2) { return none }
