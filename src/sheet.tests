@@ -212,3 +212,8 @@ test "a no-break space, as in text that was pasted from a page, is a space" {
   expect sheet.list["2"]
     == Apartment { floor: 1, plan: "A", features: ["sea view"], price: 450, is_sold: true }
 }
+
+test "a comma that groups a number's thousands doesn't separate features" {
+  sheet = parse("unit,floor,plan,price,sq ft\n1,1,A,500,\"1,200\"\n2,1,A,900,\"2,200\"", ["sq ft"])
+  expect sheet.list.values().map(each => each.features) == [["sq ft: 1,200"], ["sq ft: 2,200"]]
+}
