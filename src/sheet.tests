@@ -217,3 +217,17 @@ test "a comma that groups a number's thousands doesn't separate features" {
   sheet = parse("unit,floor,plan,price,sq ft\n1,1,A,500,\"1,200\"\n2,1,A,900,\"2,200\"", ["sq ft"])
   expect sheet.list.values().map(each => each.features) == [["sq ft: 1,200"], ["sq ft: 2,200"]]
 }
+
+const phrases: List<Text> = ["sea view", "level 2", "3 cars", "1500 sq ft", "7"]
+
+test "a list of features reads back as it was meant, whatever numbers are in it" (number: u32) {
+  amount = (Int(number) + 1).with_commas()
+  measured = each("{amount}", "{amount}.5 sq ft deck", "deck of {amount}")
+  meant: List<Text> = [phrases[each(0..phrases.size)], measured, "2 baths", "lift 1", "12 m pool"]
+
+  // Nobody could tell "level 2,100" from one feature, so there the comma gets a space.
+  leading_digits = measured.bytes.find_where(byte => not byte.is_digit()) else measured.size
+  separator = each(if leading_digits == 3 { ", " } else { "," }, ";", "|", "\n")
+  sheet = parse("unit,floor,plan,price,features\n1,1,A,5,\"{meant.join(separator)}\"")
+  expect sheet.list["1"].features == Set.of(meant).keys().sorted()
+}
