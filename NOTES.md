@@ -48,7 +48,8 @@
   and a blank mean for sale. Any other status is refused, and so are cells that disagree.
 - A contract price marks an apartment as sold even if its status is blank. One that can't be read is
   refused, and the list price doesn't stand in for it.
-- Semicolons, commas, bars and line breaks separate the features in a cell.
+- Semicolons, commas, bars and line breaks separate the features in a cell. A comma between a digit
+  and exactly three more, as in `1,200`, is part of a number.
 - A plan's case matters, but a feature's doesn't, and features are written in lower case. Two units
   that differ only in case are duplicates.
 - A feature column is a yes-or-no column if every apartment for sale has yes, no or a blank there

@@ -303,7 +303,7 @@ fn parse_features(row: [Text], found: Columns, flag_columns: Set<Int>) -> List<T
 fn words_in(cell: Str) -> List<Text> {
   claim have_no_semicolon(result)
 
-  listed = normalized(cell.replace("\n", ";").replace(",", ";").replace("|", ";"))
+  listed = normalized(with_semicolons(cell))
   var words = List<Text>()
   for part in listed.split(';') {
     word = unicode.trim(part)
@@ -311,4 +311,21 @@ fn words_in(cell: Str) -> List<Text> {
   }
 
   words
+}
+
+const digits = ascii_set("0123456789")
+
+// Turns each separator into a semicolon. The comma in a number such as 1,200 isn't one.
+fn with_semicolons(cell: Str) -> Text {
+  var text = ""
+  for index, part in cell.replace("\n", ";").replace("|", ";").split(',').list() {
+    is_in_number = text.bytes.last() is some('0'..='9') and part.skip(0, digits) == 3
+    if index > 0 {
+      text.push(if is_in_number { ',' } else { ';' })
+    }
+
+    text.add(part)
+  }
+
+  text
 }
