@@ -231,3 +231,8 @@ test "a list of features reads back as it was meant, whatever numbers are in it"
   sheet = parse("unit,floor,plan,price,features\n1,1,A,5,\"{meant.join(separator)}\"")
   expect sheet.list["1"].features == Set.of(meant).keys().sorted()
 }
+
+test "a repeated unit is named even if its first row is bad" {
+  expect problems_in("unit,floor,plan,price\n101,1,,500\n101,1,A,500")
+    == ["line 2: the plan is blank", "line 3: unit 101 is also on line 2"]
+}
