@@ -236,3 +236,27 @@ test "a repeated unit is named even if its first row is bad" {
   expect problems_in("unit,floor,plan,price\n101,1,,500\n101,1,A,500")
     == ["line 2: the plan is blank", "line 3: unit 101 is also on line 2"]
 }
+
+type FewUnits = Int where 0 <= it < 4
+type Mistake = no_mistake | bad_floor | no_plan | bad_price | bad_status
+
+test "the rows that are named are just those that have a mistake or repeat a unit" (
+  rows: List<(FewUnits, Mistake)>,
+) {
+  var text = "unit,floor,plan,price,status\nfirst,1,A,5,\n", bad_lines = List<Text>()
+  for index, (unit, mistake) in rows {
+    text.add(match mistake {
+      :no_mistake => "{unit},1,A,5,\n"
+      :bad_floor => "{unit},PH,A,5,\n"
+      :no_plan => "{unit},1,,5,\n"
+      :bad_price => "{unit},1,A,POA,sold\n"
+      :bad_status => "{unit},1,A,5,sodl\n"
+    })
+
+    if mistake != :no_mistake or rows[..index].any(earlier => earlier.0 == unit) {
+      bad_lines.push("line {index + 3}")
+    }
+  }
+
+  expect problems_in(text).map(problem => Text(problem.cut(':').0)) == bad_lines
+}
