@@ -41,7 +41,8 @@
   common one has the same amount and a name that differs only in case or, from four letters up, by
   one keystroke.
 - Cells are separated by commas, semicolons, tabs or bars, and the row of headings decides which.
-- A list with any bad row, even a sold one, is refused whole, and every bad row is named.
+- A list with any bad row, even a sold one, is refused whole, and every bad row is named. But a
+  stray quote or carriage return stops the reading, so then only that line is named.
 - A price is above 0 and at most ten trillion. A currency sign is dropped, and all prices are taken
   to be in one currency. A decimal comma is refused.
 - Contracted, under contract, closed and settled also mean sold. For sale, unsold, reserved, held

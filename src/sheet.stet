@@ -94,6 +94,12 @@ fn parse_rows(rows: [Row], width: Int, found: Columns) -> PriceList {
 
     (unit, apartment) = parse_row(row, width, found, flag_columns) catch bad {
       problems.push("line {line}: {bad.problem}")
+
+      // A later row that repeats this one's unit has to be mended too.
+      if row.size == width {
+        _ = first_lines.get_or_insert(unicode.name_key(found.cell(row, :unit)), line)
+      }
+
       continue
     }
 
