@@ -103,3 +103,9 @@ test "a cell that holds anything is either read, or in a column that the report 
   is_named = report_for(wider).contains("Columns that weren't used")
   expect is_read != is_named
 }
+
+test "a band that begins on a floor with only an exception says so" {
+  list = "unit,floor,plan,price\n101,1,A,4800\n201,2,A,500\n301,3,A,500"
+  expect report_for(list).lines().first_where(line => line.starts_with("  1 to 3"))
+    == "  1 to 3        0  2 of 3  no evidence below floor 2"
+}
