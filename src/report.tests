@@ -1,4 +1,5 @@
 import ./infer
+import ./towers { Shape }
 
 fn report_for(text: Str) -> Text {
   parsed = sheet.parse(text)
@@ -108,4 +109,27 @@ test "a band that begins on a floor with only an exception says so" {
   list = "unit,floor,plan,price\n101,1,A,4800\n201,2,A,500\n301,3,A,500"
   expect report_for(list).lines().first_where(line => line.starts_with("  1 to 3"))
     == "  1 to 3        0  2 of 3  no evidence below floor 2"
+}
+
+test "a band has a warning exactly if no price that fits shows where it begins or ends" {
+  shape = Shape {
+    floors: 12,
+    stacks: 2,
+    plans: 1,
+    band_height: 3,
+    percent_odd: 25,
+    percent_sold: 40,
+  }
+
+  list = towers.build(shape, each(0..40)).list
+  pricing = infer.recast(list)
+  report = write(Sheet { ..sheet.parse("unit,floor,plan,price\n1,1,A,5"), list }, pricing)
+  lines = report.lines().split_where(line => line == "Floor bands")[1]
+  for index, band in pricing.tables.bands.list {
+    are_ends_shown = [band.from, band.to].all(floor => {
+      list.any((unit, apartment) => apartment.floor == floor and not pricing.overrides.has(unit))
+    })
+
+    expect lines[index + 1].contains("no evidence") == not are_ends_shown
+  }
 }
