@@ -37,7 +37,8 @@ the unit has an override. The lowest band's premium is 0.
 | overrides.csv | unit, price (the whole price), reason (`sold` or `exception`) |
 | report.txt | The report. "Fit" counts the apartments for sale that the tables price exactly |
 
-The report also names amounts that the list can't separate, and prices that nothing else confirms.
+The report also names amounts that the list can't separate, prices that nothing else confirms, and
+bands whose first or last floors have no price that fits.
 
 The folder's parent has to exist. `--replace` replaces a folder only if it holds these five files and
 nothing else. The exit code is 1 if the list needs mending, 2 for a wrong command or a file that

@@ -83,10 +83,13 @@ fn band_section(tables: Tables, evidence: Evidence) -> Text {
   section("Floor bands", ["Floors", "Premium", "Fit"], [:left, :right, :right], rows)
 }
 
-// A band's top floors may have only sold apartments or exceptions, or not exist.
+// The floors at either end of a band may have only sold apartments or exceptions, or not exist.
 fn boundary_note(band: Band, evidence: Evidence) -> Text {
-  highest = evidence.fitting.map(each => each.floor).filter(floor => band.covers(floor)).max()
-  if highest is some(floor) and floor < band.to { "no evidence above floor {floor}" } else { "" }
+  floors = evidence.fitting.map(each => each.floor).filter(floor => band.covers(floor))
+  var gaps = List<Text>()
+  if floors.min() is some(lowest) and lowest > band.from { gaps.push("below floor {lowest}") }
+  if floors.max() is some(highest) and highest < band.to { gaps.push("above floor {highest}") }
+  if gaps.is_empty() { "" } else { "no evidence {gaps.join(" or ")}" }
 }
 
 fn feature_section(tables: Tables, evidence: Evidence) -> Text {
