@@ -14,6 +14,9 @@ claim before output.save(_, _, files, _) {
   last sheet.parse returned parsed and sales_system.load(files).is_right_for(parsed.list)
 }
 
+// The file that's kept out of harm's way is the one that was read.
+claim before output.save(input, _, _, _) { io.read(input) returned _ }
+
 claim never uses files except [files.read, output.save]
 
 // Recasts a list of apartment prices as base prices, floor bands, feature premiums and overrides.
