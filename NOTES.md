@@ -8,6 +8,19 @@
   doesn't, since that would let it influence the pattern.
 - **Should a likely typing error be corrected?** Here it's only pointed out. Its override keeps the
   price as typed, since every listed price has to be reproduced.
+- **What if a sold apartment has no contract price?** Here its list price is taken as one, with no
+  warning, even if other rows have theirs. A column called Sold Price is only named as unused.
+- **Should a sold row with no price stop the run?** Here a blank or `SOLD` under price is refused.
+- **Should mixed currencies be refused?** Here `$500` and `€500` are the same price.
+- **Is N north or no?** If N is the only view left for sale, it's read as no. Its premium is then
+  lost, and those apartments become exceptions.
+- **Should two feature columns with one heading be refused?** Here they're merged, so two yes-or-no
+  columns called View are one feature.
+- **Will the saved files be opened in a spreadsheet?** A name such as `=1+1` is saved as it is, for
+  the sales system, and a spreadsheet would run it.
+- **Does anything else use the results' folder?** `--replace` swaps the whole folder, so that old and
+  new tables never mix. A file that's put there during the save is lost, despite rule 7, and the new
+  files don't keep the old ones' permissions, though the folder does.
 
 ## Rules that always hold
 1. The tables and overrides give every apartment exactly its listed price.
@@ -50,12 +63,11 @@
 - A contract price marks an apartment as sold even if its status is blank. One that can't be read is
   refused, and the list price doesn't stand in for it.
 - Semicolons, commas, bars and line breaks separate the features in a cell. A comma between a digit
-  and exactly three more, as in `1,200`, is part of a number.
+  and exactly three more, as in `1,200`, is part of a number. One as in `12,5` isn't.
 - A plan's case matters, but a feature's doesn't, and features are written in lower case. Two units
   that differ only in case are duplicates.
 - A feature column is a yes-or-no column if every apartment for sale has yes, no or a blank there
   (or y, n, x, true, false, 1, 0, none, n/a or -). Otherwise each value is a feature, as in
   `view: sea`.
 - `--feature` can't name the status, sold or contract price column.
-- Names go into the CSV files as they are, with no escaping against spreadsheet formulas.
 - If two runs save to one folder at once, one of them may be refused.

@@ -76,9 +76,9 @@ The files' headings, and putting that text on the disk, are only tested.
   is recognized as one of those three is overlooked.
 - Its price is read from its contract price if it has one, and otherwise from its price.
 
-The proofs about rows start once the text has been split into cells. Splitting it, recognizing a
-heading, ignoring a word's case and spacing, turning `$650,000` into an amount and reading which
-features a row has are only tested. So is that a good list is accepted.
+The proofs about rows start once the text has been split into cells. Splitting it, skipping blank
+rows, recognizing a heading, ignoring a word's case and spacing, turning `$650,000` into an amount
+and reading which features a row has are only tested. So is that a good list is accepted.
 
 **Other files.** The only thing that a run writes is the results, and only after it has checked that
 the price list isn't in their folder. It replaces a folder only if it saw just the five results'
@@ -92,7 +92,8 @@ between is lost.
 - That the pattern is the right one. The search isn't sure to find the simplest tables, so it's
   tested on towers that were generated from known ones, and its costs against those in NOTES.md.
 - That the order of the rows doesn't matter, and that whole prices give whole amounts.
-- The report, including which features it calls inseparable and which prices typing errors.
+- The report, including which features it calls inseparable, which prices typing errors and which
+  columns unused.
 - That nothing is replaced without `--replace`, and that a crash, a full disk or a second run leaves
   the old results or the new ones.
 - That it doesn't panic. The search's indexes and sums are checked as it runs.
