@@ -1,13 +1,6 @@
 # Notes
 
 ## Open questions about the spec
-- **What does the sales system import?** The spec gives no format. The tables are plain CSV files.
-- **Can a band rise floor by floor?** Here a band is one flat amount, so a list that rises on every
-  floor gets a band for each floor.
-- **Does a sold apartment count when deciding that features always occur together?** Here it
-  doesn't, since that would let it influence the pattern.
-- **Should a likely typing error be corrected?** Here it's only pointed out. Its override keeps the
-  price as typed, since every listed price has to be reproduced.
 - **What if a sold apartment has no contract price?** Here its list price is taken as one, with no
   warning, even if other rows have theirs. A column called Sold Price is only named as unused.
 - **Should a sold row with no price stop the run?** Here a blank or `SOLD` under price is refused.
@@ -16,24 +9,25 @@
   lost, and those apartments become exceptions.
 - **Should two feature columns with one heading be refused?** Here they're merged, so two yes-or-no
   columns called View are one feature.
-- **Will the saved files be opened in a spreadsheet?** A name such as `=1+1` is saved as it is, for
-  the sales system, and a spreadsheet would run it.
-- **Does anything else use the results' folder?** `--replace` swaps the whole folder, so that old and
-  new tables never mix. A file that's put there during the save is lost, despite rule 7, and the new
-  files don't keep the old ones' permissions, though the folder does.
 
 ## Rules that always hold
 1. The tables and overrides give every apartment exactly its listed price.
 2. No floor is in two bands.
 3. A sold apartment keeps its contract price, whatever the tables say.
 4. Adding, removing or changing sold apartments never changes the tables.
-5. Features that always occur together share one premium, and are reported as inseparable.
+5. Features that always occur together share one premium, and are reported as inseparable. Sold
+   apartments don't count toward "always together".
 6. An apartment for sale has an override only if the tables miss its price, and a few odd prices
    don't bend the pattern that the rest follow.
 7. A run never destroys the price list or anyone's other files, and never leaves a mix of old and
-   new tables.
+   new tables. The limit is that `--replace` swaps the whole folder: nothing else may write to the
+   folder during a save, and the new files don't keep the old ones' permissions.
+8. A refused list saves nothing.
 
 ## Other rules
+- The CSV files are what the sales system imports, so a name such as `=1+1` is saved as it is.
+- A band is one flat amount, so a list that rises on every floor gets a band for each floor.
+- A typing error is pointed out, and never corrected. Its override keeps the price as typed.
 - Of the tables that it finds, it takes the simplest. An exception counts 30, a band that rises 20,
   one that drops 35, a premium 10 and a discount 22. An exception counts only 8 if its price is over
   five times its plan's median, or under a fifth of it. That's the median of the prices for sale.

@@ -37,12 +37,18 @@ the unit has an override. The lowest band's premium is 0.
 | overrides.csv | unit, price (the whole price), reason (`sold` or `exception`) |
 | report.txt | The report. "Fit" counts the apartments for sale that the tables price exactly |
 
+The CSV files are what the sales system imports, so names are saved as they are. Take care if you
+open them in a spreadsheet, which may run a name such as `=1+1` as a formula.
+
 The report also names amounts that the list can't separate, prices that nothing else confirms, and
 bands whose first or last floors have no price that fits.
 
 The folder's parent has to exist. `--replace` replaces a folder only if it holds these five files and
-nothing else. The exit code is 1 if the list needs mending, 2 for a wrong command or a file that
-can't be read, and 3 if the results couldn't be saved or printed.
+nothing else. It swaps the whole folder, so nothing else may write to the folder during a save, and
+the new files don't keep the old ones' permissions.
+
+The exit code is 1 if the list needs mending, 2 for a wrong command or a file that can't be read,
+and 3 if the results couldn't be saved or printed.
 
 ## How it finds the pattern
 Pairs of similar apartments vote on what their difference is worth (src/compare.stet), and a rough
