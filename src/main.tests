@@ -113,3 +113,58 @@ test "two runs at once never mix their results" with scenarios {
     () => scenarios.check_concurrent("in -o o --replace", "other -o o --replace", busy: busy)
   )
 }
+
+// Runs the command on a list, asking it to save to the folder o.
+fn run_on(list: Str, options: Str = "") -> CommandResult {
+  write_file("list.csv", list)
+  run_command("list.csv --out o {options}")
+}
+
+fn expect_refusal(list: Str, problem: Str) {
+  expect run_on(list) == refusal(1, "list.csv: {problem}")
+  expect read_file("o/overrides.csv") is none
+}
+
+// The part of a report that's about two apartments for sale at 500,000.
+const plain_tables = """
+  Base prices
+    Plan     Base     Fit
+    A     500,000  2 of 2
+
+  Floor bands
+    Floors  Premium     Fit
+    1             0  2 of 2
+  """
+
+test "a Sold Price column holds contract prices" with scenarios {
+  list = """
+    unit,floor,plan,price,Sold Price
+    101,1,A,"$500,000",
+    102,1,A,500000,
+    103,1,A,450000,440000
+    104,1,A,€450000,$440000
+    105,1,A,SOLD,440000
+    """
+
+  with_tool(() => {
+    expect run_on(list) == CommandResult {
+      stdout: "5 apartments: 2 priced by the tables, 0 exceptions, 3 sold at contract prices.\n"
+        + "\n{plain_tables}\n",
+    }
+
+    expect read_file("o/overrides.csv")
+      == "unit,price,reason\n103,440000,sold\n104,440000,sold\n105,440000,sold\n"
+  })
+}
+
+test "a list with both Contract Price and Sold Price is refused" with scenarios {
+  list = """
+    unit,floor,plan,price,Contract Price,Sold Price
+    101,1,A,500000,,
+    102,1,A,500000,470000,470000
+    """
+
+  with_tool(() => {
+    expect_refusal(list, "the columns \"Contract Price\" and \"Sold Price\" mean the same thing")
+  })
+}
