@@ -260,3 +260,23 @@ test "the rows that are named are just those that have a mistake or repeat a uni
 
   expect problems_in(text).map(problem => Text(problem.cut(':').0)) == bad_lines
 }
+
+data Deal { listed: Price, sold_for: Price?, has_status: Bool }
+
+test "what an apartment sold for is its price, and takes it off sale, under either heading" (
+  deals: List<Deal>,
+) {
+  heading = each("contract price", "sold price", "Sold Price", " SOLD_PRICE", "Sold\u{a0} price")
+  var text = "unit,floor,plan,{heading},price,status\n"
+  for index, deal in deals {
+    sold_for = deal.sold_for.map(price => money.plain(price)) else ""
+    status = if not deal.has_status { "" } else if sold_for == "" { "available" } else { "sold" }
+    text.add("{index},1,A,{sold_for},{money.plain(deal.listed)},{status}\n")
+  }
+
+  if deals.is_empty() { return }
+  expect parse(text).list.values().map(each => (each.price, each.is_sold))
+    == deals.map(deal => (deal.sold_for else deal.listed, deal.sold_for is not none))
+  expect problems_in(text, [heading])
+    == ["the column \"{heading}\" says what's sold, so it can't be a feature"]
+}
