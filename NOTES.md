@@ -2,7 +2,7 @@
 
 ## Open questions about the spec
 - **What if a sold apartment has no contract price?** Here its list price is taken as one, with no
-  warning, even if other rows have theirs. A column called Sold Price is only named as unused.
+  warning, even if other rows have theirs.
 - **Should a sold row with no price stop the run?** Here a blank or `SOLD` under price is refused.
 - **Should mixed currencies be refused?** Here `$500` and `€500` are the same price.
 - **Is N north or no?** If N is the only view left for sale, it's read as no. Its premium is then
@@ -13,7 +13,7 @@
 ## Rules that always hold
 1. The tables and overrides give every apartment exactly its listed price.
 2. No floor is in two bands.
-3. A sold apartment keeps its contract price, whatever the tables say.
+3. A sold apartment keeps its contract price, under either heading, whatever the tables say.
 4. Adding, removing or changing sold apartments never changes the tables.
 5. Features that always occur together share one premium, and are reported as inseparable. Sold
    apartments don't count toward "always together".

@@ -23,7 +23,7 @@ matter, and the report names any column that wasn't used.
 | view (optional) | any column named by `--feature COLUMN` | yes or no, or a kind, such as `sea` |
 | status (optional) | availability | `sold` or `available` |
 | sold (optional) | | yes or no |
-| contract price (optional) | | a sold apartment's price, if it isn't the one under price |
+| contract price (optional) | sold price | a sold apartment's price, if it isn't the one under price |
 
 ## The results
 A price is its plan's base, plus its floor's premium, plus each feature premium that applies, unless

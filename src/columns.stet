@@ -11,7 +11,7 @@ pub table Role | headings: Str {
   price        | "price, list price"
   status       | "status, availability"
   sold         | "sold"
-  contract     | "contract price"
+  contract     | "contract price, sold price"
   features     | "features"
 }
 

@@ -87,6 +87,7 @@ test "a column with no heading is named if it holds anything" {
 
 test "a cell that holds anything is either read, or in a column that the report names" {
   heading = each("", " ", "\u{a0}", "_", "Agent", "Sold Price", "features", "view")
+  filling = if heading == "Sold Price" { "440" } else { "x" }
   position = each(0..=5)
   filled_row = each(1..=2)
   plain: List<Text> = ["unit,floor,plan,price,status", "1,1,A,500,", "2,1,A,450,sold"]
@@ -95,7 +96,7 @@ test "a cell that holds anything is either read, or in a column that the report 
     var cells = line.split(',').map(cell => Text(cell))
     cells.insert(
       position,
-      if index == 0 { heading } else if index == filled_row { "x" } else { "" },
+      if index == 0 { heading } else if index == filled_row { filling } else { "" },
     )
     wider.add("{cells.join(",")}\n")
   }

@@ -16,7 +16,7 @@ FEATURES = {
     "Sea  View": "sea view", "sea": "sea", "by_lift": "by lift", '9" SILL': '9" sill',
     "Café": "café", "a + b": "a + b",
 }
-HEADER = ["Unit", "Floor", "Plan", "Features", "View", "Price", "Status", "Contract Price"]
+HEADER = ["Unit", "Floor", "Plan", "Features", "View", "Price", "Status"]
 TABLES = ["base_prices", "floor_bands", "feature_premiums"]
 
 
@@ -62,9 +62,10 @@ def make_list(rng):
     return apartments
 
 
-def run(apartments, folder, separator):
+def run(apartments, folder, separator, contract_heading):
+    header = HEADER + [contract_heading]
     with open("list.csv", "w", newline="", encoding="utf-8") as file:
-        csv.writer(file, delimiter=separator).writerows([HEADER] + [a["row"] for a in apartments])
+        csv.writer(file, delimiter=separator).writerows([header] + [a["row"] for a in apartments])
     command = [os.environ["PROGRAM"], "list.csv", "--out", folder, "--replace"]
     subprocess.run(command, check=True, stdout=subprocess.DEVNULL)
 
@@ -99,12 +100,12 @@ for seed in range(200):
     print("seed", seed)
     rng = random.Random(seed)
     apartments = make_list(rng)
-    run(apartments, "all", rng.choice(",;\t|"))
+    run(apartments, "all", rng.choice(",;\t|"), rng.choice(["Contract Price", "Sold Price"]))
     premiums += check_prices(apartments)
 
     for_sale = [each for each in apartments if not each["is_sold"]]
     rng.shuffle(for_sale)
-    run(for_sale, "unsold", ",")
+    run(for_sale, "unsold", ",", "Contract Price")
     for name in TABLES:
         assert Path(f"all/{name}.csv").read_bytes() == Path(f"unsold/{name}.csv").read_bytes(), name
 
