@@ -168,3 +168,26 @@ test "a list with both Contract Price and Sold Price is refused" with scenarios 
     expect_refusal(list, "the columns \"Contract Price\" and \"Sold Price\" mean the same thing")
   })
 }
+
+test "the report names the sold apartments that have no contract price" with scenarios {
+  list = """
+    unit,floor,plan,price,status,contract price,agent
+    101,1,A,500000,available,,
+    102,1,A,500000,available,,
+    106,1,A,505000,sold,,
+    103,1,A,500000,sold,470000,in house
+    104,1,A,500000,sold,,
+    """
+
+  with_tool(() => {
+    expect run_on(list) == CommandResult {
+      stdout: "5 apartments: 2 priced by the tables, 0 exceptions, 3 sold at contract prices.\n"
+        + "Columns that weren't used (see --feature): agent.\n"
+        + "No contract price is given, so the list price is kept for: 106, 104.\n"
+        + "\n{plain_tables}\n",
+    }
+
+    expect read_file("o/overrides.csv")
+      == "unit,price,reason\n106,505000,sold\n103,470000,sold\n104,500000,sold\n"
+  })
+}
