@@ -134,3 +134,34 @@ test "a band has a warning exactly if no price that fits shows where it begins o
     expect lines[index + 1].contains("no evidence") == not are_ends_shown
   }
 }
+
+table Marks     | cells: Str {
+  unsold        | ",,"
+  available     | "available,no, "
+  by_status     | "Closed,,"
+  by_flag       | ",yes,\u{a0}"
+  by_contract   | ",,450"
+  by_everything | "sold,yes,450"
+}
+
+test "where contract prices are given, each sale that's kept at its list price is named" (
+  rows: List<Marks>,
+) {
+  heading = each("Contract Price", "Sold Price", "Notes")
+  var text = "unit,floor,plan,price,status,sold,{heading}\nfirst,1,A,500,,,\n"
+  for index, marks in rows { text.add("{rows.size - index},1,A,500,{marks.cells}\n") }
+
+  var kept = List<Text>()
+  for unit, apartment in sheet.parse(text).list {
+    if apartment.is_sold and apartment.price == 500 { kept.push(unit) }
+  }
+
+  opening = report_for(text).cut_text("\n\n").0
+  if heading == "Notes" or kept.is_empty() {
+    expect not opening.contains("No contract price")
+  } else {
+    expect opening.ends_with(
+      "\nNo contract price is given, so the list price is kept for: {kept.join(", ")}."
+    )
+  }
+}
