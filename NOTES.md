@@ -1,8 +1,6 @@
 # Notes
 
 ## Open questions about the spec
-- **What if a sold apartment has no contract price?** Here its list price is taken as one, with no
-  warning, even if other rows have theirs.
 - **Should a sold row with no price stop the run?** Here a blank or `SOLD` under price is refused.
 - **Should mixed currencies be refused?** Here `$500` and `€500` are the same price.
 - **Is N north or no?** If N is the only view left for sale, it's read as no. Its premium is then

@@ -25,6 +25,9 @@ matter, and the report names any column that wasn't used.
 | sold (optional) | | yes or no |
 | contract price (optional) | sold price | a sold apartment's price, if it isn't the one under price |
 
+A sold apartment with no contract price keeps its list price. If the list has a contract price
+column, the report names each such unit.
+
 ## The results
 A price is its plan's base, plus its floor's premium, plus each feature premium that applies, unless
 the unit has an override. The lowest band's premium is 0.
@@ -98,8 +101,8 @@ between is lost.
 - That the pattern is the right one. The search isn't sure to find the simplest tables, so it's
   tested on towers that were generated from known ones, and its costs against those in NOTES.md.
 - That the order of the rows doesn't matter, and that whole prices give whole amounts.
-- The report, including which features it calls inseparable, which prices typing errors and which
-  columns unused.
+- The report, including which features it calls inseparable, which prices typing errors, which
+  columns unused and which contract prices missing.
 - That nothing is replaced without `--replace`, and that a crash, a full disk or a second run leaves
   the old results or the new ones.
 - That it doesn't panic. The search's indexes and sums are checked as it runs.

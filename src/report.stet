@@ -61,6 +61,11 @@ fn summary(parsed: Sheet, evidence: Evidence) -> Text {
     lines.push("Columns that weren't used (see --feature): {parsed.unused_columns.join(", ")}.")
   }
 
+  if not parsed.missing_contracts.is_empty() {
+    units = parsed.missing_contracts.join(", ")
+    lines.push("No contract price is given, so the list price is kept for: {units}.")
+  }
+
   paragraph(lines)
 }
 

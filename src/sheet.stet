@@ -7,7 +7,12 @@ import ./apartments { Apartment, PriceList, have_no_semicolon }
 import ./columns { Columns, Unreadable, normalized }
 import ./money { Price }
 
-pub data Sheet { list: PriceList, columns: Columns, unused_columns: List<Text> }
+pub data Sheet {
+  list: PriceList,
+  columns: Columns,
+  unused_columns: List<Text>,
+  missing_contracts: List<Text>,  // The sold units that are blank in a column of contract prices.
+}
 
 type BadRow { problem: Text }
 
@@ -31,7 +36,19 @@ pub fn parse(text: Str, feature_headings: [Text] = []) -> Sheet {
   found = columns.find(header, feature_headings)
   list = parse_rows(rows[1..], header.size, found)
   unused_columns = found.ignored.filter_map(position => column_name(rows, position))
-  Sheet { list, columns: found, unused_columns }
+  missing_contracts = units_missing_contracts(rows[1..], found, list)
+  Sheet { list, columns: found, unused_columns, missing_contracts }
+}
+
+fn units_missing_contracts(rows: [Row], found: Columns, list: PriceList) -> List<Text> {
+  var units = List<Text>()
+  if not found.by_role.has(:contract) { return units }
+  for (_, row) in rows {
+    unit = found.cell(row, :unit)
+    if list[unit].is_sold and found.cell(row, :contract).is_empty() { units.push(unit) }
+  }
+
+  units
 }
 
 // Returns none for a column that's blank from its heading down, as an export's last ones often are.
