@@ -191,3 +191,68 @@ test "the report names the sold apartments that have no contract price" with sce
       == "unit,price,reason\n106,505000,sold\n103,470000,sold\n104,500000,sold\n"
   })
 }
+
+test "N is north if it's the only view for sale" with scenarios {
+  list = """
+    unit,floor,plan,price,view,status
+    101,1,A,500000,,
+    102,1,A,500000,,
+    103,1,A,500000,-,
+    104,1,A,520000,N,
+    105,1,A,520000,N,
+    106,1,A,515000,Y,sold
+    """
+
+  report = """
+    6 apartments: 5 priced by the tables, 0 exceptions, 1 sold at contract prices.
+
+    Base prices
+      Plan     Base     Fit
+      A     500,000  5 of 5
+
+    Floor bands
+      Floors  Premium     Fit
+      1             0  5 of 5
+
+    Feature premiums
+      Feature  Premium     Fit
+      view: n  +20,000  2 of 2
+    """
+
+  with_tool(() => {
+    expect run_on(list) == CommandResult { stdout: "{report}\n" }
+  })
+}
+
+test "N is no beside a yes, or if every apartment for sale has it" with scenarios {
+  list = """
+    unit,floor,plan,price,view,terrace,status
+    101,1,A,500000,N,N,
+    102,1,A,500000,N,N,
+    103,1,A,500000,,N,
+    104,1,A,520000,Y,N,
+    105,1,A,520000,Y,N,
+    106,1,A,560000,N,,sold
+    """
+
+  report = """
+    6 apartments: 5 priced by the tables, 0 exceptions, 1 sold at contract prices.
+
+    Base prices
+      Plan     Base     Fit
+      A     500,000  5 of 5
+
+    Floor bands
+      Floors  Premium     Fit
+      1             0  5 of 5
+
+    Feature premiums
+      Feature  Premium     Fit
+      view     +20,000  2 of 2
+    """
+
+  with_tool(() => {
+    expect run_on(list, "--feature terrace --feature terrace")
+      == CommandResult { stdout: "{report}\n" }
+  })
+}
