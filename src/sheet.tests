@@ -280,3 +280,35 @@ test "what an apartment sold for is its price, and takes it off sale, under eith
   expect problems_in(text, [heading])
     == ["the column \"{heading}\" says what's sold, so it can't be a feature"]
 }
+
+table Word   | text: Str | means: Str {
+  capital_n  | "N"       | "n"
+  small_n    | " n "     | "n"
+  blank      | ""        | "no"
+  no         | "No"      | "no"
+  zero       | "0"       | "no"
+  false_word | "FALSE"   | "no"
+  y          | "Y"       | "yes"
+  one        | "1"       | "yes"
+  south      | "S"       | "a kind"
+}
+
+// The features of each row, in a list whose last apartment is sold.
+fn features_from(cells: [Str]) -> List<List<Text>> {
+  var text = "unit,floor,plan,price,sold,aspect\n"
+  for index, cell in cells { text.add("{index},1,A,5,{index == cells.size - 1},{cell}\n") }
+  parse(text, ["aspect"]).list.values().map(each => each.features)
+}
+
+test "N is read as if north or no had been spelled out, as the apartments for sale decide" {
+  for_sale: List<Word> = [each(Word.all), each(Word.all), each(Word.all)]
+  words = for_sale + [each(Word.capital_n, Word.blank, Word.y, Word.south)]
+  meanings = Set.of(for_sale.map(word => Text(word.means)))
+  is_north = meanings.has("a kind") or meanings == Set.of(["n", "no"])
+  spelled_out = words.map(word => {
+    if word.means != "n" { word.text } else if is_north { "north" } else { "no" }
+  })
+
+  expect features_from(words.map(word => word.text))
+    == features_from(spelled_out).map(names => names.map(name => name.replace("north", "n")))
+}
