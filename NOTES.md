@@ -3,8 +3,6 @@
 ## Open questions about the spec
 - **Should a sold row with no price stop the run?** Here a blank or `SOLD` under price is refused.
 - **Should mixed currencies be refused?** Here `$500` and `€500` are the same price.
-- **Is N north or no?** If N is the only view left for sale, it's read as no. Its premium is then
-  lost, and those apartments become exceptions.
 - **Should two feature columns with one heading be refused?** Here they're merged, so two yes-or-no
   columns called View are one feature.
 
@@ -12,7 +10,7 @@
 1. The tables and overrides give every apartment exactly its listed price.
 2. No floor is in two bands.
 3. A sold apartment keeps its contract price, under either heading, whatever the tables say.
-4. Adding, removing or changing sold apartments never changes the tables.
+4. Adding, removing or changing sold apartments never changes the tables, or how N is read.
 5. Features that always occur together share one premium, and are reported as inseparable. Sold
    apartments don't count toward "always together".
 6. An apartment for sale has an override only if the tables miss its price, and a few odd prices
@@ -59,7 +57,8 @@
 - A plan's case matters, but a feature's doesn't, and features are written in lower case. Two units
   that differ only in case are duplicates.
 - A feature column is a yes-or-no column if every apartment for sale has yes, no or a blank there
-  (or y, n, x, true, false, 1, 0, none, n/a or -). Otherwise each value is a feature, as in
-  `view: sea`.
+  (or y, n, x, true, false, 1, 0, none, n/a or -). But it isn't one if some of them have N, but not
+  all, and none has a word for yes. In any other feature column each value is a kind, as in
+  `view: sea` or `view: n`.
 - `--feature` can't name the status, sold or contract price column.
 - If two runs save to one folder at once, one of them may be refused.

@@ -28,6 +28,10 @@ matter, and the report names any column that wasn't used.
 A sold apartment with no contract price keeps its list price. If the list has a contract price
 column, the report names each such unit.
 
+N can be no or north. If some of the apartments for sale have N in a feature column, but not all,
+and none has a word for yes there, it's read as a kind. So a yes-or-no column of only N and blanks
+shows up as a feature, such as `view: n`. To avoid that, write no in place of N.
+
 ## The results
 A price is its plan's base, plus its floor's premium, plus each feature premium that applies, unless
 the unit has an override. The lowest band's premium is 0.

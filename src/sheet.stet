@@ -288,15 +288,19 @@ fn rows_for_sale(rows: [Row], width: Int, found: Columns) -> List<List<Text>> {
   kept
 }
 
-// The feature columns that hold only yes or no. In any other, N may well be north. Sold rows have
-// no say, or they could rename the features in the tables.
+// The yes-or-no columns. Any other feature column holds kinds, and there N may well be north. Sold
+// rows have no say, or they could rename the features in the tables.
 fn find_flag_columns(for_sale: [List<Text>], found: Columns) -> Set<Int> {
   var flags = Set.of(found.feature_columns.map(column => column.0))
-  for row in for_sale {
-    flags.retain(position => yes_or_no(normalized(row[position])) is not none)
-  }
-
+  flags.retain(position => are_flags(Set.of(for_sale.map(row => normalized(row[position])))))
   flags
+}
+
+fn are_flags(words: Set<Text>) -> Bool {
+  // An N that sets some apartments apart, with no yes beside it, is taken for north.
+  has_yes = words.any(word => yes_or_no(word) == true)
+  has_north = words.has("n") and words.size > 1 and not has_yes
+  not has_north and words.all(word => yes_or_no(word) is not none)
 }
 
 fn means_nothing(word: Str) -> Bool { word is "" | "no" | "none" | "n/a" | "-" | "0" }

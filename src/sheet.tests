@@ -45,7 +45,7 @@ test "no feature's name has a separator, even one that's spelled another way" {
   expect sheet.list["1"].features == ["deck", "sea view"]
 }
 
-test "N is no only in a column where every apartment for sale has yes or no" {
+test "N is no beside yes, and north beside another kind" {
   sheet = parse(
     "unit,floor,plan,price,sold,features,view,deck\n"
       + "1,1,A,5,,N,N,N\n2,1,A,5,,,S,Y\n3,1,A,5,y,,S,big",

@@ -27,7 +27,7 @@ def make_list(rng):
     floors = {floor: rng.choice([0, 0, 0, 70, -45]) * step for floor in rng.sample(range(-3, 9), 5)}
     names = rng.sample(sorted(FEATURES), 4)
     groups = [(names[a:b], rng.randrange(-99, 99) * step) for a, b in [(0, 2), (2, 3), (3, 4)]]
-    views = {"": 0, "N": 0, rng.choice(["Y", "Park"]): 30 * step}
+    views = {"": 0, "N": 0, rng.choice(["Y", "Park", "N"]): 30 * step}
 
     apartments = []
     for number in range(rng.randrange(1, 40)):
@@ -55,7 +55,9 @@ def make_list(rng):
             "features": {FEATURES[name] for name in typed}, "is_sold": is_sold,
         })
 
-    is_yes_or_no = all(each["is_sold"] or each["view"] != "Park" for each in apartments)
+    offered = [each["view"] for each in apartments if not each["is_sold"]]
+    is_north = 0 < offered.count("N") < len(offered) and "Y" not in offered
+    is_yes_or_no = "Park" not in offered and not is_north
     meanings = {"Y": {"view"}} if is_yes_or_no else {"N": {"view: n"}, "Park": {"view: park"}}
     for each in apartments:
         each["features"] |= meanings.get(each["view"], set())
