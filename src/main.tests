@@ -256,3 +256,16 @@ test "N is no beside a yes, or if every apartment for sale has it" with scenario
       == CommandResult { stdout: "{report}\n" }
   })
 }
+
+test "a list in two currencies is refused" with scenarios {
+  list = """
+    unit,floor,plan,price
+    101,1,A,"$500,000"
+    102,1,A,500000
+    103,1,A,"€500,000"
+    """
+
+  with_tool(() => {
+    expect_refusal(list, "the prices aren't in one currency: line 2 has $, and line 4 has €")
+  })
+}
