@@ -10,10 +10,14 @@ pub type Price = Money where 0 < it <= max_price
 
 const currency_signs: List<Text> = ["$", "€", "£", "¥", "₹", "₩", "₪", "฿", "₱", "₫"]
 
+pub fn currency_sign(text: Str) -> Text? {
+  currency_signs.first_where(each => text.starts_with(each))
+}
+
 // Reads a price such as 650000, 650000.50 or $650,000. It refuses anything that could be read two
 // ways, such as 650.000 or 650,00.
 pub fn parse_price(text: Str) -> Price? {
-  sign = currency_signs.first_where(each => text.starts_with(each))
+  sign = currency_sign(text)
   number = if sign is some(found) { unicode.trim(text.trim_prefix(found)) } else { text }
   (whole, fraction) = number.cut('.')
   if not is_whole_number(whole) { return none }

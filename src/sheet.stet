@@ -76,6 +76,8 @@ fn parse_rows(rows: [Row], width: Int, found: Columns) -> PriceList {
     }
   }
 
+  claim if succeeds { is_in_one_currency(rows, found) }
+
   // The rows for sale are read as they would be by themselves.
   claim if succeeds {
     unsold = rows_for_sale(rows, width, found)
@@ -149,15 +151,29 @@ spec fn says_sold(row: [Text], found: Columns) -> Bool {
 }
 
 // An apartment's price comes from its own row, and from the contract price if there is one.
+spec fn price_source(row: [Text], found: Columns) -> columns.Role {
+  if found.cell(row, :contract) == "" { :price } else { :contract }
+}
+
+// No two of the prices that are used have different signs.
+spec fn is_in_one_currency(rows: [Row], found: Columns) -> Bool {
+  every a in rows {
+    every b in rows {
+      first = money.currency_sign(found.cell(a.1, price_source(a.1, found)))
+      second = money.currency_sign(found.cell(b.1, price_source(b.1, found)))
+      first is none or second is none or first == second
+    }
+  }
+}
+
 spec fn describes(row: [Text], found: Columns, unit: Str, apartment: Apartment) -> Bool {
-  source: columns.Role = if found.cell(row, :contract) == "" { :price } else { :contract }
   floor = found.cell(row, :floor)
   unit == found.cell(row, :unit)
     and (parsed_int(floor) == apartment.floor
       or (apartment.floor == 0 and normalized(floor) is "g" | "ground"))
     and apartment.plan == found.cell(row, :plan)
     and apartment.is_sold == says_sold(row, found)
-    and money.parse_price(found.cell(row, source)) == apartment.price
+    and money.parse_price(found.cell(row, price_source(row, found))) == apartment.price
 }
 
 // Returns each row that isn't blank, with its line number.

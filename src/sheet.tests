@@ -312,3 +312,21 @@ test "N is read as if north or no had been spelled out, as the apartments for sa
   expect features_from(words.map(word => word.text))
     == features_from(spelled_out).map(names => names.map(name => name.replace("north", "n")))
 }
+
+const signs: List<Text> = ["", "$", "€", "£", "¥", "₹", "₩", "₪", "฿", "₱", "₫"]
+
+test "a list is refused exactly if two of the prices that are used have different signs" {
+  first = signs[each(0..signs.size)]
+  second = signs[each(0..signs.size)]
+
+  // The sign on a list price doesn't count if a contract price replaces it.
+  row = each("{second}500,,", " {second} 500,sold,", "¥500,,{second}450", "500,sold,{second}450")
+  text = "unit,floor,plan,price,status,sold price\n1,1,A,500,,\n2,1,A,{first}500,,\n"
+    + "3,1,A,500,,\n\n4,1,A,{row}\n5,1,A,{first}500,,"
+  if first == "" or second == "" or first == second {
+    expect problems_in(text).is_empty()
+  } else {
+    expect problems_in(text)
+      == ["the prices aren't in one currency: line 3 has {first}, and line 6 has {second}"]
+  }
+}
