@@ -2,7 +2,6 @@
 
 ## Open questions about the spec
 - **Should a sold row with no price stop the run?** Here a blank or `SOLD` under price is refused.
-- **Should mixed currencies be refused?** Here `$500` and `€500` are the same price.
 - **Should two feature columns with one heading be refused?** Here they're merged, so two yes-or-no
   columns called View are one feature.
 
@@ -46,8 +45,9 @@
 - Cells are separated by commas, semicolons, tabs or bars, and the row of headings decides which.
 - A list with any bad row, even a sold one, is refused whole, and every bad row is named. But a
   stray quote or carriage return stops the reading, so then only that line is named.
-- A price is above 0 and at most ten trillion. A currency sign is dropped, and all prices are taken
-  to be in one currency. A decimal comma is refused.
+- A price is above 0 and at most ten trillion. A decimal comma is refused.
+- A currency sign is dropped. If signs differ, the refusal names the first and the first that differs
+  from it, each with its line, after any bad rows.
 - Contracted, under contract, closed and settled also mean sold. For sale, unsold, reserved, held
   and a blank mean for sale. Any other status is refused, and so are cells that disagree.
 - A contract price marks an apartment as sold even if its status is blank. One that can't be read is

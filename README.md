@@ -28,6 +28,9 @@ matter, and the report names any column that wasn't used.
 A sold apartment with no contract price keeps its list price. If the list has a contract price
 column, the report names each such unit.
 
+A list whose prices have different currency signs is refused. A price with no sign goes with any, and
+only the price that's used for a row counts, whether it's sold or not.
+
 N can be no or north. If some of the apartments for sale have N in a feature column, but not all,
 and none has a word for yes there, it's read as a kind. So a yes-or-no column of only N and blanks
 shows up as a feature, such as `view: n`. To avoid that, write no in place of N.
@@ -88,10 +91,11 @@ The files' headings, and putting that text on the disk, are only tested.
 - It's sold exactly when its status or sold cell says so, or it has a contract price. No column that
   is recognized as one of those three is overlooked.
 - Its price is read from its contract price if it has one, and otherwise from its price.
+- No two of the prices that are read have different currency signs.
 
 The proofs about rows start once the text has been split into cells. Splitting it, skipping blank
-rows, recognizing a heading, ignoring a word's case and spacing, turning `$650,000` into an amount
-and reading which features a row has are only tested. So is that a good list is accepted.
+rows, recognizing a heading, ignoring a word's case and spacing, turning `$650,000` into a sign and
+an amount, and reading which features a row has are only tested. So is that a good list is accepted.
 
 **Other files.** The only thing that a run writes is the results, and only after it has checked that
 the price list isn't in their folder. It replaces a folder only if it saw just the five results'

@@ -135,9 +135,36 @@ fn parse_rows(rows: [Row], width: Int, found: Columns) -> PriceList {
     }
   }
 
+  if currency_problem(rows, width, found) is some(problem) { problems.push(problem) }
   if rows.is_empty() { problems.push("it has no apartments") }
   if not problems.is_empty() { fail Unreadable { problems } }
   list
+}
+
+// Names the first sign, and the first that differs from it.
+fn currency_problem(rows: [Row], width: Int, found: Columns) -> Text? {
+  claim if result is none and rows.all(row => row.1.size == width) {
+    is_in_one_currency(rows, found)
+  }
+
+  var first: (Int, Text)? = none
+  for index, (line, row) in rows {
+    invariant every earlier in rows[..index] {
+      if earlier.1.size == width
+          and money.currency_sign(price_cell(earlier.1, found)) is some(seen) {
+        first is some((_, only)) and seen == only
+      }
+    }
+
+    if row.size != width { continue }
+    sign = money.currency_sign(price_cell(row, found)) else continue
+    if first is none { first = (line, sign) }
+    if first is some((first_line, first_sign)) and sign != first_sign {
+      return "the prices aren't in one currency: line {first_line} has {first_sign}, and line {line} has {sign}"
+    }
+  }
+
+  none
 }
 
 // Any one of these cells is enough to mark a sale.
@@ -225,8 +252,7 @@ fn parse_row(row: [Text], width: Int, found: Columns, flag_columns: Set<Int>) ->
   if plan.is_empty() { fail BadRow { problem: "the plan is blank" } }
 
   floor = parse_floor(found.cell(row, :floor))
-  contract = found.cell(row, :contract)
-  price = parse_price(if contract.is_empty() { found.cell(row, :price) } else { contract })
+  price = parse_price(price_cell(row, found))
   features = parse_features(row, found, flag_columns)
   (unit, Apartment { floor, plan, features, price, is_sold: is_sold(row, found) })
 }
@@ -234,6 +260,13 @@ fn parse_row(row: [Text], width: Int, found: Columns, flag_columns: Set<Int>) ->
 fn parse_floor(cell: Str) -> Int {
   if normalized(cell) is "g" | "ground" { return 0 }
   cell.to_int() else fail BadRow { problem: "the floor \"{cell}\" isn't a whole number or G" }
+}
+
+fn price_cell(row: [Text], found: Columns) -> Str {
+  from row
+
+  contract = found.cell(row, :contract)
+  if contract.is_empty() { found.cell(row, :price) } else { contract }
 }
 
 fn parse_price(cell: Str) -> Price {

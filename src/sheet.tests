@@ -330,3 +330,11 @@ test "a list is refused exactly if two of the prices that are used have differen
       == ["the prices aren't in one currency: line 3 has {first}, and line 6 has {second}"]
   }
 }
+
+test "mixed currencies are reported along with bad rows, even one that's cut short" {
+  expect problems_in("unit,floor,plan,price\n1,1,,$5\n2,1\n3,1,A,£5\n4,1,A,€5") == [
+    "line 2: the plan is blank",
+    "line 3: it has 2 cells, but there are 4 headings",
+    "the prices aren't in one currency: line 2 has $, and line 4 has £",
+  ]
+}
