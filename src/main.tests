@@ -269,3 +269,16 @@ test "a list in two currencies is refused" with scenarios {
     expect_refusal(list, "the prices aren't in one currency: line 2 has $, and line 4 has €")
   })
 }
+
+test "two feature columns with one heading are refused" with scenarios {
+  list = """
+    unit,floor,plan,price,View,View
+    101,1,A,500000,no,no
+    102,1,A,520000,yes,no
+    103,1,A,540000,no,yes
+    """
+
+  with_tool(() => {
+    expect_refusal(list, "the feature columns \"View\" and \"View\" have the same heading")
+  })
+}
