@@ -27,6 +27,12 @@ pub spec fn Columns.has_plain_headings(self) -> Bool {
   every column in @feature_columns { not column.1.bytes.has(';') }
 }
 
+spec fn Columns.has_distinct_headings(self) -> Bool {
+  every i, column in @feature_columns {
+    every j in 0..i { @feature_columns[j].1 != column.1 }
+  }
+}
+
 // Case, underscores and extra spaces don't matter in a heading, a status or a feature.
 pub fn normalized(text: Str) -> Text {
   unicode.words(unicode.name_key(text).replace("_", " ")).join(" ")
@@ -35,6 +41,9 @@ pub fn normalized(text: Str) -> Text {
 // A column called "view" holds features, and so does each one that's in `feature_headings`.
 pub fn find(header: [Text], feature_headings: [Text]) -> Columns {
   claim if succeeds { result.has_plain_headings() }
+
+  // No two columns give their features the same name.
+  claim if succeeds { result.has_distinct_headings() }
 
   // A role's column has one of that role's headings.
   claim if succeeds {

@@ -338,3 +338,22 @@ test "mixed currencies are reported along with bad rows, even one that's cut sho
     "the prices aren't in one currency: line 2 has $, and line 4 has £",
   ]
 }
+
+table Heading | text: Str   | feature: Str {
+  view        | "View"      | "view"
+  padded_view | " VIEW "    | "view"
+  deck        | "roof deck" | "roof deck"
+  joined_deck | "Roof_Deck" | "roof deck"
+  unused      | "Notes"     | ""
+}
+
+test "columns are refused exactly if two that hold features have one heading, whatever's in them" {
+  headings: List<Heading> = [each(Heading.all), each(Heading.all), each(Heading.all)]
+  cells = each(",,", "yes,no,yes", "sea,park,")
+  text = "unit,floor,plan,price,{headings.map(heading => heading.text).join(",")}\n1,1,A,5,{cells}"
+
+  named = headings.map(heading => Text(heading.feature)).filter(name => name != "")
+  problems = problems_in(text, named + named)  // Asking for a feature twice is fine.
+  expect problems.size == named.size - Set.of(named).size
+  expect problems.all(problem => problem.ends_with("have the same heading"))
+}
