@@ -2,8 +2,6 @@
 
 ## Open questions about the spec
 - **Should a sold row with no price stop the run?** Here a blank or `SOLD` under price is refused.
-- **Should two feature columns with one heading be refused?** Here they're merged, so two yes-or-no
-  columns called View are one feature.
 
 ## Rules that always hold
 1. The tables and overrides give every apartment exactly its listed price.
@@ -60,5 +58,6 @@
   (or y, n, x, true, false, 1, 0, none, n/a or -). But it isn't one if some of them have N, but not
   all, and none has a word for yes. In any other feature column each value is a kind, as in
   `view: sea` or `view: n`.
-- `--feature` can't name the status, sold or contract price column.
+- `--feature` can't name the status, sold or contract price column. Giving the same one twice is
+  fine.
 - If two runs save to one folder at once, one of them may be refused.

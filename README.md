@@ -11,7 +11,8 @@ errors are pointed out.
 
 ## The price list
 Save the spreadsheet as CSV in UTF-8, with headings in the first row. Their case and order don't
-matter, and the report names any column that wasn't used.
+matter, and the report names any column that wasn't used. Two columns that mean the same are refused,
+and so are two feature columns with one heading.
 
 | Column | Or | Holds |
 |-|-|-|
@@ -92,6 +93,7 @@ The files' headings, and putting that text on the disk, are only tested.
   is recognized as one of those three is overlooked.
 - Its price is read from its contract price if it has one, and otherwise from its price.
 - No two of the prices that are read have different currency signs.
+- No two feature columns have the same heading.
 
 The proofs about rows start once the text has been split into cells. Splitting it, skipping blank
 rows, recognizing a heading, ignoring a word's case and spacing, turning `$650,000` into a sign and

@@ -66,6 +66,7 @@ pub fn find(header: [Text], feature_headings: [Text]) -> Columns {
   var problems = List<Text>()
   for position, written in header {
     invariant not problems.is_empty() or columns.has_plain_headings()
+    invariant not problems.is_empty() or columns.has_distinct_headings()
 
     invariant not problems.is_empty() or every at in 0..position {
       if role_of(normalized(header[at])) is some(role) and role is :status | :sold | :contract {
@@ -83,6 +84,12 @@ pub fn find(header: [Text], feature_headings: [Text]) -> Columns {
       // prices.
       if role_of(heading) is some(:status | :sold | :contract) {
         problems.push("the column \"{written}\" says what's sold, so it can't be a feature")
+      }
+
+      if columns.feature_columns.first_where(column => column.1 == heading) is some((other, _)) {
+        problems.push(
+          "the feature columns \"{header[other]}\" and \"{written}\" have the same heading"
+        )
       }
 
       columns.feature_columns.push((position, heading))
