@@ -282,3 +282,20 @@ test "two feature columns with one heading are refused" with scenarios {
     expect_refusal(list, "the feature columns \"View\" and \"View\" have the same heading")
   })
 }
+
+test "a sold row with no price is told that it needs its contract price" with scenarios {
+  list = """
+    unit,floor,plan,price,status
+    101,1,A,500000,available
+    102,1,A,500000,available
+    103,1,A,SOLD,sold
+    """
+
+  with_tool(() => {
+    expect_refusal(
+      list,
+      "line 4: the price \"SOLD\" isn't an amount like 650000 or 650,000.50, above 0 and up to "
+        + "10,000,000,000,000; a sold apartment needs its contract price",
+    )
+  })
+}
