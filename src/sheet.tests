@@ -357,3 +357,14 @@ test "columns are refused exactly if two that hold features have one heading, wh
   expect problems.size == named.size - Set.of(named).size
   expect problems.all(problem => problem.ends_with("have the same heading"))
 }
+
+test "a bad price asks for a contract price exactly if the row is sold and has none" {
+  price = each("", "SOLD", "POA", "0", "650.000")
+  sold = each(false, true)
+  marks = if sold { each("sold,", "Closed,", ",yes") } else { each(",", "held,no", "sodl,") }
+  (heading, contract) = each(("notes", "450"), ("contract price", ""), ("sold price", "TBC"))
+  problems =
+    problems_in("unit,floor,plan,price,status,sold,{heading}\n1,1,A,{price},{marks},{contract}")
+  expect problems.size == 1 and problems[0].contains("isn't an amount")
+  expect problems[0].contains("needs its contract price") == (sold and contract != "TBC")
+}
