@@ -1,7 +1,7 @@
 # Notes
 
 ## Open questions about the spec
-- **Should a sold row with no price stop the run?** Here a blank or `SOLD` under price is refused.
+None.
 
 ## Rules that always hold
 1. The tables and overrides give every apartment exactly its listed price.
@@ -50,6 +50,8 @@
   and a blank mean for sale. Any other status is refused, and so are cells that disagree.
 - A contract price marks an apartment as sold even if its status is blank. One that can't be read is
   refused, and the list price doesn't stand in for it.
+- A sold row with no contract price and no readable price is refused, and told that a sold apartment
+  needs its contract price. `SOLD` under price doesn't itself mark a sale.
 - Semicolons, commas, bars and line breaks separate the features in a cell. A comma between a digit
   and exactly three more, as in `1,200`, is part of a number. One as in `12,5` isn't.
 - A plan's case matters, but a feature's doesn't, and features are written in lower case. Two units

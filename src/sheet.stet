@@ -5,7 +5,7 @@ import csv
 import unicode
 import ./apartments { Apartment, PriceList, have_no_semicolon }
 import ./columns { Columns, Unreadable, normalized }
-import ./money { Price }
+import ./money
 
 pub data Sheet {
   list: PriceList,
@@ -252,7 +252,8 @@ fn parse_row(row: [Text], width: Int, found: Columns, flag_columns: Set<Int>) ->
   if plan.is_empty() { fail BadRow { problem: "the plan is blank" } }
 
   floor = parse_floor(found.cell(row, :floor))
-  price = parse_price(price_cell(row, found))
+  price = money.parse_price(price_cell(row, found))
+    else fail BadRow { problem: price_problem(row, found) }
   features = parse_features(row, found, flag_columns)
   (unit, Apartment { floor, plan, features, price, is_sold: is_sold(row, found) })
 }
@@ -269,11 +270,14 @@ fn price_cell(row: [Text], found: Columns) -> Str {
   if contract.is_empty() { found.cell(row, :price) } else { contract }
 }
 
-fn parse_price(cell: Str) -> Price {
-  money.parse_price(cell) else fail BadRow {
-    problem: "the price \"{cell}\" isn't an amount like 650000 or 650,000.50, above 0 and up to "
-      + money.pretty(money.max_price),
-  }
+fn price_problem(row: [Text], found: Columns) -> Text {
+  cell = price_cell(row, found)
+  problem = "the price \"{cell}\" isn't an amount like 650000 or 650,000.50, above 0 and up to "
+    + money.pretty(money.max_price)
+
+  // A row whose status is unclear is refused for that once its price is mended.
+  needs_contract = found.cell(row, :contract).is_empty() and (is_sold(row, found) catch _ { false })
+  if needs_contract { "{problem}; a sold apartment needs its contract price" } else { problem }
 }
 
 table yes_or_no(word: Str) -> Bool? {

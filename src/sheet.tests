@@ -261,7 +261,7 @@ test "the rows that are named are just those that have a mistake or repeat a uni
   expect problems_in(text).map(problem => Text(problem.cut(':').0)) == bad_lines
 }
 
-data Deal { listed: Price, sold_for: Price?, has_status: Bool }
+data Deal { listed: money.Price, sold_for: money.Price?, has_status: Bool }
 
 test "what an apartment sold for is its price, and takes it off sale, under either heading" (
   deals: List<Deal>,
