@@ -44,8 +44,8 @@ None.
 - A list with any bad row, even a sold one, is refused whole, and every bad row is named. But a
   stray quote or carriage return stops the reading, so then only that line is named.
 - A price is above 0 and at most ten trillion. A decimal comma is refused.
-- A currency sign is dropped. If signs differ, the refusal names the first and the first that differs
-  from it, each with its line, after any bad rows.
+- A currency sign is dropped. If signs differ, the refusal names the first and the first that
+  differs from it, each with its line, after any bad rows.
 - Contracted, under contract, closed and settled also mean sold. For sale, unsold, reserved, held
   and a blank mean for sale. Any other status is refused, and so are cells that disagree.
 - A contract price marks an apartment as sold even if its status is blank. One that can't be read is

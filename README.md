@@ -11,8 +11,8 @@ errors are pointed out.
 
 ## The price list
 Save the spreadsheet as CSV in UTF-8, with headings in the first row. Their case and order don't
-matter, and the report names any column that wasn't used. Two columns that mean the same are refused,
-and so are two feature columns with one heading.
+matter, and the report names any column that wasn't used. Two columns that mean the same are
+refused, and so are two feature columns with one heading.
 
 | Column | Or | Holds |
 |-|-|-|
@@ -29,8 +29,8 @@ and so are two feature columns with one heading.
 A sold apartment with no contract price keeps its list price. If the list has a contract price
 column, the report names each such unit.
 
-A list whose prices have different currency signs is refused. A price with no sign goes with any, and
-only the price that's used for a row counts, whether it's sold or not.
+A list whose prices have different currency signs is refused. A price with no sign goes with any,
+and only the price that's used for a row counts, whether it's sold or not.
 
 N can be no or north. If some of the apartments for sale have N in a feature column, but not all,
 and none has a word for yes there, it's read as a kind. So a yes-or-no column of only N and blanks
@@ -99,10 +99,10 @@ The proofs about rows start once the text has been split into cells. Splitting i
 rows, recognizing a heading, ignoring a word's case and spacing, turning `$650,000` into a sign and
 an amount, and reading which features a row has are only tested. So is that a good list is accepted.
 
-**Other files.** The only thing that a run writes is the results, and only after it has checked that
-the price list isn't in their folder. It replaces a folder only if it saw just the five results'
-names there. The folder is checked and then swapped, so a file that another program puts there in
-between is lost.
+**Other files.** The only thing that a run writes is the results, and only after it has accepted the
+price list and checked that it isn't in their folder. It replaces a folder only if it saw just the
+five results' names there. The folder is checked and then swapped, so a file that another program
+puts there in between is lost.
 
 ## What's only tested
 - Where the proofs above stop. Two scripts rebuild every price from the saved files, with Python's

@@ -42,7 +42,7 @@ pub fn normalized(text: Str) -> Text {
 pub fn find(header: [Text], feature_headings: [Text]) -> Columns {
   claim if succeeds { result.has_plain_headings() }
 
-  // No two columns give their features the same name.
+  // Two feature columns with one heading would be merged.
   claim if succeeds { result.has_distinct_headings() }
 
   // A role's column has one of that role's headings.

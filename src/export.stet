@@ -73,6 +73,7 @@ fn csv_text(take header: List<Text>, take rows: List<List<Text>>) -> Text {
   var writer = csv.Writer.for_programs(',', line_ending: :lf)
   rows.insert(0, header)
   for index, row in rows {
+    // Each row is written the same way, with commas and with its names as they are.
     invariant not writer.escapes_formulas() and writer.separator_byte() == ','
 
     // What has been written so far reads back as the rows before this one.

@@ -160,7 +160,8 @@ fn currency_problem(rows: [Row], width: Int, found: Columns) -> Text? {
     sign = money.currency_sign(price_cell(row, found)) else continue
     if first is none { first = (line, sign) }
     if first is some((first_line, first_sign)) and sign != first_sign {
-      return "the prices aren't in one currency: line {first_line} has {first_sign}, and line {line} has {sign}"
+      return "the prices aren't in one currency: "
+        + "line {first_line} has {first_sign}, and line {line} has {sign}"
     }
   }
 
