@@ -5,17 +5,20 @@ None.
 
 ## Rules that always hold
 1. The tables and overrides give every apartment exactly its listed price.
-2. No floor is in two bands.
+2. For any one plan, no floor is in two bands and no feature is charged twice.
 3. A sold apartment keeps its contract price, under either heading, whatever the tables say.
-4. Adding, removing or changing sold apartments never changes the tables, or how N is read.
+4. Adding, removing or changing sold apartments never changes the tables, or how N is read. That
+   includes which plans get their own amounts, and what those are.
 5. Features that always occur together share one premium, and are reported as inseparable. Sold
-   apartments don't count toward "always together".
+   apartments don't count toward "always together". It's decided over the whole tower, and a plan's
+   own premium is for the whole group.
 6. An apartment for sale has an override only if the tables miss its price, and a few odd prices
    don't bend the pattern that the rest follow.
 7. A run never destroys the price list or anyone's other files, and never leaves a mix of old and
    new tables. The limit is that `--replace` swaps the whole folder: nothing else may write to the
    folder during a save, and the new files don't keep the old ones' permissions.
 8. A refused list saves nothing.
+9. `--by-plan` either leaves fewer exceptions, or changes no amount.
 
 ## Other rules
 - The CSV files are what the sales system imports, so a name such as `=1+1` is saved as it is.
@@ -26,10 +29,19 @@ None.
   five times its plan's median, or under a fifth of it. That's the median of the prices for sale.
   Of two middle prices, it's the one that's nearer by ratio to the whole tower's lower middle price,
   and in a tie the lower.
+- With `--by-plan`, a plan may have its own bands in place of all the shared ones, and its own
+  premium for a feature in place of the shared one. Every shared amount is used by some plan.
+- An own premium counts 35, whatever its amount, and own bands count 35 plus their rises and drops.
+- If it's equally simple for one plan or another to keep a shared amount, the plan with more
+  apartments for sale keeps it, and in a tie the first in the base prices. Between two sets of
+  plans, the set with the foremost such plan keeps it. A plan gets nothing of its own if sharing is
+  just as simple.
+- If the simplest tables by plan have no fewer exceptions than the list gets without the option,
+  the tables that it gets without are used.
 - The same list always gives the same tables, in whatever order its rows are.
 - If every price for sale is a whole amount, so is every base and premium.
-- Bands run from the lowest floor with something for sale to the highest. A floor between them with
-  nothing for sale joins the band below.
+- Each set of bands runs from the lowest floor with something for sale that uses it, at 0, to the
+  highest. A floor between them with no such apartment joins the band below.
 - Plans and features that only sold apartments have aren't in the tables.
 - Where amounts can't be separated, a premium goes into the plan's base before a feature, and into a
   feature before a new band. Of aspects that cover every apartment, the cheapest usually costs 0.
@@ -39,7 +51,13 @@ None.
   price, or under a fifth of it, counts whatever its digits are.
 - A plan or feature is called a possible misspelling if one or two apartments have it, and a more
   common one has the same amount and a name that differs only in case or, from four letters up, by
-  one keystroke.
+  one keystroke. Where plans have their own amounts, "the same amount" means that the apartments
+  that fit would cost the same under the other name.
+- A row's Fit, and its "no evidence" note, count only the apartments that use that row.
+- "Would fit as plan A" goes by A's base, bands and premiums, so it isn't said on a floor that A's
+  bands don't reach.
+- A premium "may be a floor premium" if every apartment that fits on its floors has the feature.
+  An apartment that uses another set of bands doesn't count as being on those floors.
 - Cells are separated by commas, semicolons, tabs or bars, and the row of headings decides which.
 - A list with any bad row, even a sold one, is refused whole, and every bad row is named. But a
   stray quote or carriage return stops the reading, so then only that line is named.
