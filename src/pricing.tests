@@ -23,3 +23,20 @@ test "only exceptions and sold apartments get overrides" {
   expect pricing.overrides.keys() == ["odd", "sold", "sold out"]
   for unit, apartment in list { expect pricing.quote(unit, apartment) == apartment.price }
 }
+
+test "a plan's own bands and premiums stand in for the shared ones" {
+  var tables = small_tables(), own_bands = Bands.new()
+  own_bands.add_floor(2, 0)
+  own_bands.add_floor(3, 40)
+  tables.bases["B"] = 700
+  tables.own_bands["B"] = own_bands
+  tables.extras[0].own["B"] = -3
+
+  both: List<Text> = ["corner", "sea view"]
+  expect tables.price(Apartment { floor: 3, plan: "A", features: both, price: 1 }) == 507
+  expect tables.price(Apartment { floor: 3, plan: "B", features: both, price: 1 }) == 737
+  expect tables.price(Apartment { floor: 2, plan: "B", price: 1 }) == 700
+
+  // The shared bands don't fill in for a floor that the plan's own don't reach.
+  expect tables.price(Apartment { floor: each(1, 5), plan: "B", price: 1 }) is none
+}

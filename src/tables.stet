@@ -4,12 +4,25 @@ import ./bands { Bands }
 import ./money { Money }
 
 // Several features in one row are inseparable, and their premium is charged once.
-pub data FeaturePremium { features: List<Text>, premium: Money }
+pub data FeaturePremium {
+  features: List<Text>,
+  premium: Money,
+  own: Map<Text, Money> = Map(),  // These plans pay their own premium in place of the shared one.
+}
 
-pub data Tables { bases: Map<Text, Money>, bands: Bands, extras: List<FeaturePremium> }
+pub data Tables {
+  bases: Map<Text, Money>,
+  bands: Bands,
+  own_bands: Map<Text, Bands> = Map(),  // These plans use none of the shared bands.
+  extras: List<FeaturePremium>,
+}
+
+pub fn Tables.bands_for(self, plan: Str) -> read Bands { @own_bands.get(plan) else @bands }
+
+pub fn FeaturePremium.premium_for(self, plan: Str) -> Money { @own.get(plan) else @premium }
 
 pub spec fn Tables.covers(self, apartment: Apartment) -> Bool {
-  @bases.has(apartment.plan) and @bands.covers(apartment.floor)
+  @bases.has(apartment.plan) and @bands_for(apartment.plan).covers(apartment.floor)
 }
 
 // Each row's features can be told apart once they're joined into one cell.
@@ -23,7 +36,7 @@ pub spec fn has_plain_names(extras: [FeaturePremium]) -> Bool {
 pub spec fn cents_for_features(extras: [FeaturePremium], apartment: Apartment) -> Int {
   extras.sum(extra => {
     if every name in extra.features { apartment.features.has(name) } {
-      extra.premium.units
+      (extra.own.get(apartment.plan) else extra.premium).units
     } else {
       0
     }
@@ -32,7 +45,7 @@ pub spec fn cents_for_features(extras: [FeaturePremium], apartment: Apartment) -
 
 // The apartment's base, floor premium and feature premiums add up to its listed price.
 pub spec fn Tables.adds_up(self, apartment: Apartment) -> Bool {
-  @bases.get(apartment.plan) is some(base) and any band in @bands.list {
+  @bases.get(apartment.plan) is some(base) and any band in @bands_for(apartment.plan).list {
     band.from <= apartment.floor <= band.to
       and base.units + band.premium.units + cents_for_features(@extras, apartment)
         == apartment.price.units
@@ -44,7 +57,7 @@ pub fn Tables.price(self, apartment: Apartment) -> Money? {
   claim (result is none) == (not @covers(apartment))
   claim (result == apartment.price) == @adds_up(apartment)
   claim if result is some(price) {
-    every band in @bands.list {
+    every band in @bands_for(apartment.plan).list {
       if band.from <= apartment.floor <= band.to {
         price.units
           == @bases[apartment.plan].units
@@ -55,7 +68,7 @@ pub fn Tables.price(self, apartment: Apartment) -> Money? {
   }
 
   base = try @bases.get(apartment.plan)
-  floor_premium = try @bands.premium_at(apartment.floor)
+  floor_premium = try @bands_for(apartment.plan).premium_at(apartment.floor)
   base + floor_premium + @extras.sum(extra => extra.charge_for(apartment))
 }
 
@@ -64,7 +77,7 @@ pub fn FeaturePremium.applies_to(self, apartment: Apartment) -> Bool {
 }
 
 fn FeaturePremium.charge_for(self, apartment: Apartment) -> Money {
-  if @applies_to(apartment) { @premium } else { 0 }
+  if @applies_to(apartment) { @premium_for(apartment.plan) } else { 0 }
 }
 
 pub fn FeaturePremium.name(self) -> Text { @features.join(" + ") }
