@@ -40,6 +40,7 @@ fn comparisons(model: Model) -> List<Equation> {
     + prices
     + model.same_band_equations()
     + model.no_premium_equations()
+    + model.shared_premium_equations()
 }
 
 fn pairs(prices: [Equation], order: [Int], neighbors: Int) -> List<Equation> {

@@ -1,6 +1,7 @@
 // Finds the pattern behind a price list.
 import random
 import ./apartments { Apartment, PriceList }
+import ./by_plan
 import ./compare
 import ./features
 import ./model { Model }
@@ -9,7 +10,7 @@ import ./rough_fit
 import ./simplify { Search }
 import ./tables { Tables }
 
-pub fn recast(list: PriceList) -> Pricing {
+pub fn recast(list: PriceList, is_by_plan: Bool = false) -> Pricing {
   claim result.matches(list)
   claim every unit, apartment in list { result.quote(unit, apartment) == apartment.price }
   claim every unit, apartment in list {
@@ -34,21 +35,32 @@ pub fn recast(list: PriceList) -> Pricing {
     tables.has_plain_names(result.tables.extras)
   }
 
-  claim identical(result.tables, find_tables(apartments.for_sale(list)))
+  claim identical(result.tables, choose_tables(apartments.for_sale(list), is_by_plan).0)
 
-  pricing.with_overrides(find_tables(apartments.for_sale(list)), list)
+  (chosen, exceptions_if_shared) = choose_tables(apartments.for_sale(list), is_by_plan)
+  Pricing { ..pricing.with_overrides(chosen, list), exceptions_if_shared }
 }
 
 // Two lists that differ only in their sold apartments get the same tables.
-pub proof fn sold_apartments_have_no_influence(a: PriceList, b: PriceList) {
+pub proof fn sold_apartments_have_no_influence(a: PriceList, b: PriceList, is_by_plan: Bool) {
   require identical(
     a.values().filter(each => not each.is_sold),
     b.values().filter(each => not each.is_sold),
   )
 
-  claim if recast(a) returns first {
-    if recast(b) returns second { identical(first.tables, second.tables) }
+  claim if recast(a, is_by_plan) returns first {
+    if recast(b, is_by_plan) returns second { identical(first.tables, second.tables) }
   }
+}
+
+// Returns the tables and, by plan, the number of exceptions that shared amounts alone would leave.
+fn choose_tables(for_sale: [Apartment], is_by_plan: Bool) -> (Tables, Int?) {
+  shared = find_tables(for_sale)
+  if not is_by_plan { return (shared, none) }
+
+  own = by_plan.simplest(Model.new(for_sale), shared)
+  exceptions = shared.misses(for_sale)
+  (if own.misses(for_sale) < exceptions { own } else { shared }, exceptions)
 }
 
 // The search can end at tables that aren't the simplest, so it's run from several estimates.

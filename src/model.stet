@@ -1,6 +1,7 @@
 // States a price list as equations. The unknowns are each plan's base, each floor's premium and
 // each feature group's premium. The lowest floor has no unknown, since its premium is 0 by
-// definition.
+// definition. By plan, there's also an unknown for how much more than the shared premium a plan
+// charges for a group.
 import ./apartments { Apartment }
 import ./bands { Bands }
 import ./features
@@ -16,6 +17,8 @@ pub type Model {
   pub readonly groups: List<List<Text>>,
   // Amounts count in whole currency units if every price does, so that none is given cents.
   cents_per_unit: Int,
+  // The position of each plan and group that could have an own premium, in order of precedence.
+  own_premiums: Map<(Text, Int), Int> = Map(),
 }
 
 pub fn Model.new(for_sale: [Apartment]) -> Model {
@@ -33,11 +36,31 @@ pub fn Model.new(for_sale: [Apartment]) -> Model {
   }
 }
 
+// The same list, where any plan may have its own premiums.
+pub fn Model.by_plan(self) -> Model {
+  var own_premiums = Map<(Text, Int), Int>()
+  for alike in @plans_by_precedence() {
+    for index, group in @groups {
+      // One odd price is simpler as an exception, and the base can hold what all of them have.
+      if 1 < alike.count(each => each.features.has(group[0])) < alike.size {
+        own_premiums[(alike[0].plan, index)] = own_premiums.size
+      }
+    }
+  }
+
+  Model { ..self, own_premiums }
+}
+
+// Each plan's apartments. Where either of two plans could keep a shared amount, the earlier does.
+pub fn Model.plans_by_precedence(self) -> List<List<Apartment>> {
+  @apartments.group_by(each => each.plan).values().sorted_by(alike => (-alike.size, alike[0].plan))
+}
+
 pub spec fn Model.covers(self, apartment: Apartment) -> Bool {
   @plans.has(apartment.plan) and @floors.has(apartment.floor)
 }
 
-pub fn Model.unknowns(self) -> Size { @group_unknown(@groups.size) }
+pub fn Model.unknowns(self) -> Size { @own_premium_unknown(@own_premiums.size) }
 
 fn Model.floor_unknowns(self, floor_index: Int) -> List<Int> {
   if floor_index == 0 { [] } else { [@plans.size + floor_index - 1] }
@@ -47,13 +70,19 @@ fn Model.group_unknown(self, group_index: Int) -> Int {
   @plans.size + max(@floors.size - 1, 0) + group_index
 }
 
+fn Model.own_premium_unknown(self, position: Int) -> Int { @group_unknown(@groups.size) + position }
+
 // For each apartment: its base and premiums add up to its price.
 pub fn Model.price_equations(self) -> List<Equation> {
   @apartments.map(apartment => {
     var plus = @floor_unknowns(@floors.partition_point(floor => floor < apartment.floor))
     plus.push(@plans.partition_point(plan => plan < apartment.plan))
     for index, group in @groups {
-      if apartment.features.has(group[0]) { plus.push(@group_unknown(index)) }
+      if not apartment.features.has(group[0]) { continue }
+      plus.push(@group_unknown(index))
+      if @own_premiums.get((apartment.plan, index)) is some(position) {
+        plus.push(@own_premium_unknown(position))
+      }
     }
 
     Equation { plus, target: modular.of(apartment.price.units / @cents_per_unit) }
@@ -71,6 +100,11 @@ pub fn Model.same_band_equations(self) -> List<Equation> {
 // For each feature group: it costs nothing.
 pub fn Model.no_premium_equations(self) -> List<Equation> {
   List.filled_by(@groups.size, index => Equation { plus: [@group_unknown(index)] })
+}
+
+// For each plan that could have its own premium for a group: it pays the shared one.
+pub fn Model.shared_premium_equations(self) -> List<Equation> {
+  List.filled_by(@own_premiums.size, at => Equation { plus: [@own_premium_unknown(at)] })
 }
 
 // An amount beyond twice the top price is either absurd or a fraction in disguise.
@@ -101,7 +135,38 @@ pub fn Model.tables(self, values: [Residue]) -> Tables {
   extras = List.filled_by(@groups.size, index => FeaturePremium {
     features: @groups[index],
     premium: amounts[@group_unknown(index)],
+    own: @own_amounts(index, amounts),
   })
 
   Tables { bases, bands: floor_bands, extras }
+}
+
+fn Model.own_amounts(self, group_index: Int, amounts: [Money]) -> Map<Text, Money> {
+  var own = Map<Text, Money>()
+  for plan in @plans {
+    position = @own_premiums.get((plan, group_index)) else continue
+    difference = amounts[@own_premium_unknown(position)]
+    if difference != 0 {
+      own[plan] = amounts[@group_unknown(group_index)] + difference
+    }
+  }
+
+  own
+}
+
+// The values that stand for these tables, so that a search can go on from them.
+pub fn Model.values(self, tables: Tables) -> List<Residue> {
+  var amounts = @plans.map(plan => tables.bases[plan])
+  for index, floor in @floors {
+    if index > 0 {
+      amounts.push(tables.bands.premium_at(floor) else panic("it's covered"))
+    }
+  }
+
+  amounts.append(tables.extras.map(extra => extra.premium))
+  for (plan, index), _ in @own_premiums {
+    amounts.push(tables.extras[index].premium_for(plan) - tables.extras[index].premium)
+  }
+
+  amounts.map(amount => modular.of(amount.units / @cents_per_unit))
 }

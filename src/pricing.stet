@@ -3,7 +3,12 @@ import ./apartments { Apartment, PriceList }
 import ./money { Money }
 import ./tables { Tables }
 
-pub data Pricing { tables: Tables, overrides: Map<Text, Money> }
+pub data Pricing {
+  tables: Tables,
+  overrides: Map<Text, Money>,
+  // If plans were allowed their own amounts, this is how many exceptions there are without any.
+  exceptions_if_shared: Int? = none,
+}
 
 // The price that the sales system would quote. An override replaces the whole price.
 pub fn Pricing.quote(self, unit: Str, apartment: Apartment) -> Money? {

@@ -7,7 +7,10 @@ import ./modular
 const sweeps = 400
 
 pub fn estimate(model: Model) -> Vector {
-  equations = model.price_equations() + model.same_band_equations() + model.no_premium_equations()
+  equations = model.price_equations()
+    + model.same_band_equations()
+    + model.no_premium_equations()
+    + model.shared_premium_equations()
   errors = least_absolute_errors(equations, model.unknowns())
   var solver = Solver.new(model.unknowns())
   for index in List.filled_by(equations.size, i => i).sorted_by(i => errors[i].abs()) {

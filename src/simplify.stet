@@ -8,7 +8,11 @@ import ./modular { Residue }
 import ./typos
 
 // An equation that we'd like to hold, and what it costs if its left side is too high or too low.
-data Goal { equation: Equation, if_over: Int, if_under: Int }
+data Goal { equation: Equation, if_over: Int, if_under: Int, is_sharing: Bool = false }
+
+// A cost, and then for each amount that a plan could share, whether it has its own. Those are in
+// order of precedence, so the lowest score also settles which plan keeps a shared amount.
+pub type Score = (Int, List<Bool>)
 
 // A floor that stands out from those on both sides starts two bands, one of which is a drop, for
 // 55. So one odd price there is an exception, for 30, but two that agree make a band.
@@ -19,6 +23,9 @@ const premium_cost = 10
 
 // This is over twice a premium, so the cheapest of several aspects is the one that costs nothing.
 const discount_cost = 22
+
+// One odd price stays an exception, but two that agree can earn their plan its own amount.
+const own_cost = 35
 
 // This is less than anything else, so a price with a stray digit doesn't earn a band or a premium.
 const out_of_scale_cost = 8
@@ -45,6 +52,10 @@ pub fn Search.new(model: Model) -> Search {
 
   for equation in model.no_premium_equations() {
     goals.push(Goal { equation, if_over: premium_cost, if_under: discount_cost })
+  }
+
+  for equation in model.shared_premium_equations() {
+    goals.push(Goal { equation, if_over: own_cost, if_under: own_cost, is_sharing: true })
   }
 
   Search { goals, largest_amount: model.largest_amount() }
@@ -78,6 +89,11 @@ pub fn Search.cost(self, values: Vector) -> Int {
   @goals.sum(goal => goal.cost(goal.equation.shortfall(values)))
 }
 
+pub fn Search.score(self, values: Vector) -> Score {
+  sharing = @goals.filter(goal => goal.is_sharing)
+  (@cost(values), sharing.map(goal => goal.equation.shortfall(values) != 0))
+}
+
 pub fn Search.improve(self, edit values: Vector, edit rng: random.Rng) {
   var idle_rounds = 0
   while idle_rounds < patience {
@@ -96,8 +112,11 @@ fn Search.directions(self, values: Vector, edit rng: random.Rng) -> List<Vector>
   var met = @goals.filter(goal => goal.equation.shortfall(values) == 0)
   rng.shuffle(edit met)
 
-  // With the cheap goals first, whole bands move. Otherwise it's mostly single floors.
-  if rng.chance(0.5) { met.sort_by(goal => goal.if_over) }
+  // With sharing and the cheap goals first, whole bands move, and for all the plans at once.
+  // Otherwise it's mostly single floors, and one plan's premiums.
+  if rng.chance(0.5) {
+    met.sort_by(goal => if goal.is_sharing { 0 } else { goal.if_over })
+  }
 
   var solver = Solver.new(values.size)
   for goal in met { solver.accept(goal.equation) }
@@ -108,7 +127,7 @@ fn Search.directions(self, values: Vector, edit rng: random.Rng) -> List<Vector>
 fn Search.best_distance(self, values: Vector, direction: Vector) -> Residue? {
   // Each goal that the move affects is met at exactly one distance.
   var affected = List<(Int, Residue, Residue)>(), savings = Map<Residue, Int>()
-  var at_stake = 0, current_cost = 0
+  var at_stake = 0
   for index, goal in @goals {
     slope = goal.equation.total(direction)
     if slope == 0 { continue }
@@ -117,27 +136,35 @@ fn Search.best_distance(self, values: Vector, direction: Vector) -> Residue? {
     least = min(goal.if_over, goal.if_under)
     savings.get_or_insert(modular.divide(shortfall, slope), 0) += least
     at_stake += least
-    current_cost += goal.cost(shortfall)
   }
 
+  var best: Residue? = none, best_score = @score_at(affected, 0)
   promising = savings.entry_list()
-    .filter(entry => entry.key != 0 and at_stake - entry.value < current_cost)
+    .filter(entry => entry.key != 0 and at_stake - entry.value <= best_score.0)
     .sorted_by(entry => -entry.value)
 
-  var best: Residue? = none, best_cost = current_cost
   for entry in promising.first_items(distances_tried) {
     distance = entry.key
-    cost = affected.sum(((index, shortfall, slope)) => {
-      @goals[index].cost(modular.subtract(shortfall, modular.multiply(slope, distance)))
-    })
-
-    if cost < best_cost and @stays_in_range(values, direction, distance) {
+    score = @score_at(affected, distance)
+    if score < best_score and @stays_in_range(values, direction, distance) {
       best = distance
-      best_cost = cost
+      best_score = score
     }
   }
 
   best
+}
+
+// The score of just the goals that a move affects, each given by its index, shortfall and slope.
+fn Search.score_at(self, affected: [(Int, Residue, Residue)], distance: Residue) -> Score {
+  var cost = 0, has_own = List<Bool>()
+  for (index, shortfall, slope) in affected {
+    left = modular.subtract(shortfall, modular.multiply(slope, distance))
+    cost += @goals[index].cost(left)
+    if @goals[index].is_sharing { has_own.push(left != 0) }
+  }
+
+  (cost, has_own)
 }
 
 fn Search.stays_in_range(self, values: Vector, direction: Vector, distance: Residue) -> Bool {

@@ -72,6 +72,12 @@ pub fn Tables.price(self, apartment: Apartment) -> Money? {
   base + floor_premium + @extras.sum(extra => extra.charge_for(apartment))
 }
 
+pub fn Tables.misses(self, apartments: [Apartment]) -> Int {
+  claim result == apartments.count(each => not @adds_up(each))
+
+  apartments.count(each => @price(each) != each.price)
+}
+
 pub fn FeaturePremium.applies_to(self, apartment: Apartment) -> Bool {
   @features.all(feature => apartment.features.has(feature))
 }

@@ -16,13 +16,19 @@ pub fn list_of(rows: [Text]) -> PriceList {
   sheet.parse(text).list
 }
 
-// The tables on one line, as in "A=500 | 1..4=0 5..9=20 | corner+sea=7".
+// The tables on one line, as in "A=500 | 1..4=0 5..9=20 | corner+sea=7". A plan's own amounts
+// follow the shared ones, as in "sea=7 (B 9)".
 pub fn summary(tables: Tables) -> Text {
   [
     tables.bases.map((plan, base) => "{plan}={money.plain(base)}").join(" "),
     tables.bands.list.map(band => "{band.from}..{band.to}={money.plain(band.premium)}").join(" "),
-    tables.extras.map(row => "{row.features.join("+")}={money.plain(row.premium)}").join(" "),
+    tables.extras.map(row => premium_summary(row)).join(" "),
   ].join(" | ").trim()
+}
+
+fn premium_summary(row: FeaturePremium) -> Text {
+  own = row.own.map((plan, premium) => " ({plan} {money.plain(premium)})")
+  "{row.features.join("+")}={money.plain(row.premium)}{own.join("")}"
 }
 
 pub data Shape {
