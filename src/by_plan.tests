@@ -1,5 +1,5 @@
 import ./infer
-import ./towers { list_of, summary }
+import ./towers { Shape, list_of, summary }
 
 // The tables by plan, and then the units that have overrides.
 fn found(rows: [Text]) -> (Text, Text) {
@@ -41,4 +41,40 @@ test "a premium that saves no exception isn't given, even if it's simpler" {
   // Sharing takes a rise and a drop, for 55, where B's own premium counts 35.
   rows = times(2, ["1,A,,500", "1,A,sea,530", "1,B,,700", "2,B,sea,760", "3,A,,500"])
   expect found(rows) == ("A=500 B=700 | 1..1=0 2..2=30 3..3=0 | sea=30", "")
+}
+
+test "own bands have their own boundaries, and each set spans the floors that use it" {
+  expect found(times(2, [
+    "3,A,,500", "4,A,,500", "5,A,,510", "6,A,,510", "7,A,,510", "8,A,,510",
+    "1,B,,700", "4,B,,700", "6,B,,700", "7,B,,733", "9,B,,733",
+  ])) == ("A=500 B=700 | 3..4=0 5..8=10 (B 1..6=0 7..9=33) |", "")
+}
+
+test "a plan that doesn't rise with the rest has one band of its own" {
+  rest = times(3, ["1,A,,500", "2,A,,510"]) + times(2, ["1,B,,700"])
+  expect found(rest + ["2,B,,700"]) == ("A=500 B=700 | 1..1=0 2..2=10 |", "9")
+  expect found(rest + times(2, ["2,B,,700"])) == ("A=500 B=700 | 1..1=0 2..2=10 (B 1..2=0) |", "")
+}
+
+test "two plans that agree keep the shared bands, and otherwise the one with the most for sale" {
+  rows = times(3, ["1,B,,700", "2,B,,720", "1,A,,500", "2,A,,510"])
+  expect found(rows).0 == "A=500 B=700 | 1..1=0 2..2=10 (B 1..1=0 2..2=20) |"
+  expect found(rows + ["1,B,,700"]).0 == "A=500 B=700 | 1..1=0 2..2=20 (A 1..1=0 2..2=10) |"
+  expect found(rows + ["1,B,,700"] + times(2, ["1,C,,900", "2,C,,910"])).0
+    == "A=500 B=700 C=900 | 1..1=0 2..2=10 (B 1..1=0 2..2=20) |"
+}
+
+test "a view, bands or a rise on every floor that's priced by plan leaves no exception" {
+  set_time_limit(120s)
+  usual = Shape { floors: 30, stacks: 8, plans: 4, scattered_features: 1, percent_sold: 20 }
+  shape = each(
+    Shape { ..usual, percent_own_premiums: 100 },
+    Shape { ..usual, percent_own_bands: 100 },
+    Shape { ..usual, percent_own_bands: 100, band_height: 1 },
+  )
+
+  list = towers.build(shape, each(0..10)).list
+  pricing = infer.recast(list, is_by_plan: true)
+  expect pricing.overrides.keys().all(unit => list[unit].is_sold)
+  expect pricing.exceptions_if_shared is some(count) and count > 10
 }

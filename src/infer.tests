@@ -126,13 +126,15 @@ fn complexity(tables: Tables, list: PriceList) -> Int {
     }
   }
 
-  bands = tables.bands.list
-  for i in 1..bands.size {
-    total += if bands[i].premium > bands[i - 1].premium { 20 } else { 35 }
+  for bands in tables.own_bands.values() + [tables.bands] {
+    for i in 1..bands.list.size {
+      total += if bands.list[i].premium > bands.list[i - 1].premium { 20 } else { 35 }
+    }
   }
 
   total
     + tables.extras.sum(row => if row.premium > 0 { 10 } else if row.premium < 0 { 22 } else { 0 })
+    + 35 * (tables.own_bands.size + tables.extras.sum(row => row.own.size))
 }
 
 test "a price is out of scale beyond five times its plan's median, whatever the tables say" {
@@ -161,6 +163,21 @@ test "the search counts the costs that NOTES.md gives" (
   expect Search.new(model).cost(values) == complexity(model.tables(values), list)
 }
 
+test "by plan too, the search counts the costs that NOTES.md gives" (
+  rows: List<(Few, Few, Few, SmallPrice)>,
+  amounts: [Amount; 24],
+  has_own_bands: [Bool; 3],
+) {
+  list = list_of(
+    ["0,P0,,5"] + rows.map(((floor, plan, view, price)) => "{floor},P{plan},v{view},{price}")
+  )
+  with_own_bands = rows.filter(row => has_own_bands[row.1]).map(row => "P{row.1}")
+  model = Model.new(apartments.for_sale(list)).by_plan(Set.of(with_own_bands).keys())
+  values = List.filled_by(model.unknowns(), unknown => modular.of(amounts[unknown]))
+  expect Search.new(model).cost(values) == complexity(model.tables(values), list)
+  expect model.values(model.tables(values)) == values
+}
+
 const hard_shapes: List<Shape> = [
   Shape { floors: 30, stacks: 8, plans: 5, stack_features: 4, percent_odd: 8, percent_sold: 30 },
   Shape { floors: 20, stacks: 6, plans: 6, stack_features: 5, percent_odd: 10, percent_sold: 60 },
@@ -177,4 +194,27 @@ test "the tables are at least as simple as those that a hard list was built from
   set_time_limit(120s)
   tower = towers.build(hard_shapes[each(0..hard_shapes.size)], each(0..15))
   expect complexity(recast(tower.list).tables, tower.list) <= complexity(tower.tables, tower.list)
+}
+
+const shapes_by_plan: List<Shape> = [
+  Shape { floors: 30, stacks: 8, plans: 4, stack_features: 3, percent_own_premiums: 50 },
+  Shape { floors: 30, stacks: 8, plans: 8, stack_features: 2, percent_own_bands: 100 },
+  Shape { floors: 20, stacks: 6, plans: 3, band_height: 1, percent_own_bands: 100 },
+  Shape {
+    floors: 20,
+    stacks: 8,
+    plans: 5,
+    stack_features: 2,
+    scattered_features: 3,
+    percent_own_bands: 40,
+    percent_own_premiums: 20,
+  },
+]
+
+test "by plan, the tables are at least as simple as those that a hard list was built from" {
+  set_time_limit(120s)
+  shape = shapes_by_plan[each(0..shapes_by_plan.size)]
+  tower = towers.build(Shape { ..shape, percent_odd: 8, percent_sold: 20 }, each(0..10))
+  found = recast(tower.list, is_by_plan: true).tables
+  expect complexity(found, tower.list) <= complexity(tower.tables, tower.list)
 }

@@ -1,7 +1,7 @@
 // States a price list as equations. The unknowns are each plan's base, each floor's premium and
 // each feature group's premium. The lowest floor has no unknown, since its premium is 0 by
 // definition. By plan, there's also an unknown for how much more than the shared premium a plan
-// charges for a group.
+// charges for a group, and the plans with their own bands have their own unknowns for the floors.
 import ./apartments { Apartment }
 import ./bands { Bands }
 import ./features
@@ -10,15 +10,54 @@ import ./modular { Residue }
 import ./money { Money }
 import ./tables { FeaturePremium, Tables }
 
+// The floors that one set of bands has to cover. Their unknowns follow each other.
+data Floors { list: List<Int>, first_unknown: Int }
+
+// The apartments have to be in order of floor.
+fn Floors.new(apartments: [Apartment], first_unknown: Int) -> Floors {
+  Floors { list: Set.of(apartments.map(each => each.floor)).keys(), first_unknown }
+}
+
+fn Floors.steps(self) -> Size { max(@list.size - 1, 0) }
+
+fn Floors.unknowns(self, floor_index: Int) -> List<Int> {
+  if floor_index == 0 { [] } else { [@first_unknown + floor_index - 1] }
+}
+
+fn Floors.same_band_equations(self) -> List<Equation> {
+  List.filled_by(@steps(), below => Equation {
+    plus: @unknowns(below + 1),
+    minus: @unknowns(below),
+  })
+}
+
+fn Floors.bands(self, amounts: [Money]) -> Bands {
+  claim every floor in @list { result.covers(floor) }
+
+  var floor_bands = Bands.new()
+  for index, floor in @list {
+    invariant every lower in @list[..index] { floor_bands.covers(lower) }
+
+    floor_bands.add_floor(floor, @unknowns(index).sum(unknown => amounts[unknown]))
+  }
+
+  floor_bands
+}
+
+fn Floors.amounts(self, bands: Bands) -> List<Money> {
+  List.filled_by(@steps(), below => bands.premium_on(@list[below + 1]) - bands.premium_on(@list[0]))
+}
+
 pub type Model {
   pub readonly apartments: List<Apartment>,
   plans: List<Text>,
-  floors: List<Int>,
+  floors: Floors,
   pub readonly groups: List<List<Text>>,
   // Amounts count in whole currency units if every price does, so that none is given cents.
   cents_per_unit: Int,
   // The position of each plan and group that could have an own premium, in order of precedence.
   own_premiums: Map<(Text, Int), Int> = Map(),
+  own_floors: Map<Text, Floors> = Map(),
 }
 
 pub fn Model.new(for_sale: [Apartment]) -> Model {
@@ -27,28 +66,41 @@ pub fn Model.new(for_sale: [Apartment]) -> Model {
 
   // Sorting keeps the order of the spreadsheet's rows from deciding any tie.
   sorted = for_sale.sorted_by(each => (each.floor, each.plan, each.features, each.price))
+  plans = Set.of(sorted.map(each => each.plan)).keys().sorted()
   Model {
     apartments: sorted,
-    plans: Set.of(sorted.map(each => each.plan)).keys().sorted(),
-    floors: Set.of(sorted.map(each => each.floor)).keys(),
+    plans,
+    floors: Floors.new(sorted, plans.size),
     groups: features.groups(for_sale),
     cents_per_unit: if sorted.all(each => each.price.units % 100 == 0) { 100 } else { 1 },
   }
 }
 
-// The same list, where any plan may have its own premiums.
-pub fn Model.by_plan(self) -> Model {
-  var own_premiums = Map<(Text, Int), Int>()
+// The same list, where any plan may have its own premiums, and these plans have their own bands.
+pub fn Model.by_plan(self, with_own_bands: [Text]) -> Model {
+  sharing = @apartments.filter(each => not with_own_bands.has(each.plan))
+  var model = Model {
+    ..self,
+    floors: Floors.new(sharing, @plans.size),
+    own_premiums: Map(),
+    own_floors: Map(),
+  }
+
   for alike in @plans_by_precedence() {
     for index, group in @groups {
       // One odd price is simpler as an exception, and the base can hold what all of them have.
       if 1 < alike.count(each => each.features.has(group[0])) < alike.size {
-        own_premiums[(alike[0].plan, index)] = own_premiums.size
+        model.own_premiums[(alike[0].plan, index)] = model.own_premiums.size
       }
     }
   }
 
-  Model { ..self, own_premiums }
+  for plan in with_own_bands.sorted() {
+    floors = Floors.new(@apartments.filter(each => each.plan == plan), model.unknowns())
+    model.own_floors[plan] = floors
+  }
+
+  model
 }
 
 // Each plan's apartments. Where either of two plans could keep a shared amount, the earlier does.
@@ -57,17 +109,19 @@ pub fn Model.plans_by_precedence(self) -> List<List<Apartment>> {
 }
 
 pub spec fn Model.covers(self, apartment: Apartment) -> Bool {
-  @plans.has(apartment.plan) and @floors.has(apartment.floor)
+  @plans.has(apartment.plan) and @floors_for(apartment.plan).list.has(apartment.floor)
 }
 
-pub fn Model.unknowns(self) -> Size { @own_premium_unknown(@own_premiums.size) }
-
-fn Model.floor_unknowns(self, floor_index: Int) -> List<Int> {
-  if floor_index == 0 { [] } else { [@plans.size + floor_index - 1] }
+pub fn Model.unknowns(self) -> Size {
+  @own_premium_unknown(@own_premiums.size) + @own_floors.values().sum(floors => floors.steps())
 }
+
+pub fn Model.has_own_bands(self, plan: Str) -> Bool { @own_floors.has(plan) }
+
+fn Model.floors_for(self, plan: Str) -> read Floors { @own_floors.get(plan) else @floors }
 
 fn Model.group_unknown(self, group_index: Int) -> Int {
-  @plans.size + max(@floors.size - 1, 0) + group_index
+  @plans.size + @floors.steps() + group_index
 }
 
 fn Model.own_premium_unknown(self, position: Int) -> Int { @group_unknown(@groups.size) + position }
@@ -75,7 +129,8 @@ fn Model.own_premium_unknown(self, position: Int) -> Int { @group_unknown(@group
 // For each apartment: its base and premiums add up to its price.
 pub fn Model.price_equations(self) -> List<Equation> {
   @apartments.map(apartment => {
-    var plus = @floor_unknowns(@floors.partition_point(floor => floor < apartment.floor))
+    floors = @floors_for(apartment.plan)
+    var plus = floors.unknowns(floors.list.partition_point(floor => floor < apartment.floor))
     plus.push(@plans.partition_point(plan => plan < apartment.plan))
     for index, group in @groups {
       if not apartment.features.has(group[0]) { continue }
@@ -89,12 +144,11 @@ pub fn Model.price_equations(self) -> List<Equation> {
   })
 }
 
-// For each floor but the lowest: it's in the same band as the floor below.
+// For each floor but the lowest, in each set of bands: it's in the same band as the floor below.
 pub fn Model.same_band_equations(self) -> List<Equation> {
-  List.filled_by(max(@floors.size - 1, 0), below => Equation {
-    plus: @floor_unknowns(below + 1),
-    minus: @floor_unknowns(below),
-  })
+  var equations = @floors.same_band_equations()
+  for _, floors in @own_floors { equations.append(floors.same_band_equations()) }
+  equations
 }
 
 // For each feature group: it costs nothing.
@@ -124,13 +178,9 @@ pub fn Model.tables(self, values: [Residue]) -> Tables {
   }
 
   amounts = values.map(value => Money.units(modular.to_int(value) * @cents_per_unit))
-  var bases = Map<Text, Money>(), floor_bands = Bands.new()
+  var bases = Map<Text, Money>(), own_bands = Map<Text, Bands>()
   for index, plan in @plans { bases[plan] = amounts[index] }
-  for index, floor in @floors {
-    invariant every lower in @floors[..index] { floor_bands.covers(lower) }
-
-    floor_bands.add_floor(floor, @floor_unknowns(index).sum(unknown => amounts[unknown]))
-  }
+  for plan, floors in @own_floors { own_bands[plan] = floors.bands(amounts) }
 
   extras = List.filled_by(@groups.size, index => FeaturePremium {
     features: @groups[index],
@@ -138,7 +188,7 @@ pub fn Model.tables(self, values: [Residue]) -> Tables {
     own: @own_amounts(index, amounts),
   })
 
-  Tables { bases, bands: floor_bands, extras }
+  Tables { bases, bands: @floors.bands(amounts), own_bands, extras }
 }
 
 fn Model.own_amounts(self, group_index: Int, amounts: [Money]) -> Map<Text, Money> {
@@ -154,19 +204,19 @@ fn Model.own_amounts(self, group_index: Int, amounts: [Money]) -> Map<Text, Mone
   own
 }
 
-// The values that stand for these tables, so that a search can go on from them.
+// The values that stand for these tables, so that a search can go on from them. Their bands may
+// reach further than the model's floors, and needn't start at 0.
 pub fn Model.values(self, tables: Tables) -> List<Residue> {
-  var amounts = @plans.map(plan => tables.bases[plan])
-  for index, floor in @floors {
-    if index > 0 {
-      amounts.push(tables.bands.premium_at(floor) else panic("it's covered"))
-    }
-  }
+  var amounts = @plans.map(plan => {
+    tables.bases[plan] + tables.bands_for(plan).premium_on(@floors_for(plan).list[0])
+  })
 
+  amounts.append(@floors.amounts(tables.bands))
   amounts.append(tables.extras.map(extra => extra.premium))
   for (plan, index), _ in @own_premiums {
     amounts.push(tables.extras[index].premium_for(plan) - tables.extras[index].premium)
   }
 
-  amounts.map(amount => modular.of(amount.units / @cents_per_unit))
+  for plan, floors in @own_floors { amounts.append(floors.amounts(tables.bands_for(plan))) }
+  @without_absurd_amounts(amounts.map(amount => modular.of(amount.units / @cents_per_unit)))
 }

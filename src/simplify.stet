@@ -2,9 +2,11 @@
 // band and premium has a cost, and the amounts are moved for as long as that lowers the total.
 import random
 import ./apartments { Apartment }
+import ./bands { Bands }
 import ./linear { Equation, Solver, Vector }
 import ./model { Model }
 import ./modular { Residue }
+import ./tables { Tables }
 import ./typos
 
 // An equation that we'd like to hold, and what it costs if its left side is too high or too low.
@@ -34,7 +36,11 @@ const out_of_scale_cost = 8
 const patience = 6
 const distances_tried = 8
 
-pub type Search { goals: List<Goal>, largest_amount: Int }
+pub type Search {
+  goals: List<Goal>,
+  largest_amount: Int,
+  has_own_bands: List<Bool>,  // for each plan, in order of precedence
+}
 
 pub fn Search.new(model: Model) -> Search {
   typical = typical_prices(model.apartments)
@@ -58,7 +64,8 @@ pub fn Search.new(model: Model) -> Search {
     goals.push(Goal { equation, if_over: own_cost, if_under: own_cost, is_sharing: true })
   }
 
-  Search { goals, largest_amount: model.largest_amount() }
+  has_own_bands = model.plans_by_precedence().map(alike => model.has_own_bands(alike[0].plan))
+  Search { goals, largest_amount: model.largest_amount(), has_own_bands }
 }
 
 // Each plan's median price. Of two middle prices it takes the one that's nearer the whole tower's,
@@ -87,11 +94,31 @@ fn Goal.cost(self, shortfall: Residue) -> Int {
 
 pub fn Search.cost(self, values: Vector) -> Int {
   @goals.sum(goal => goal.cost(goal.equation.shortfall(values)))
+    + own_cost * @has_own_bands.count(has => has)
+}
+
+// Roughly the part of the cost that depends on one plan's amounts, given that plan's apartments.
+pub fn plan_cost(tables: Tables, alike: [Apartment]) -> Int {
+  plan = alike[0].plan
+  exception_cost * tables.misses(alike)
+    + own_cost * tables.extras.count(extra => extra.own.has(plan))
+    + steps_cost(tables.bands)
+    + (tables.own_bands.get(plan).map(bands => own_cost + steps_cost(bands)) else 0)
+}
+
+fn steps_cost(bands: Bands) -> Int {
+  var cost = 0
+  for upper in 1..bands.list.size {
+    is_rise = bands.list[upper].premium > bands.list[upper - 1].premium
+    cost += if is_rise { rise_cost } else { drop_cost }
+  }
+
+  cost
 }
 
 pub fn Search.score(self, values: Vector) -> Score {
   sharing = @goals.filter(goal => goal.is_sharing)
-  (@cost(values), sharing.map(goal => goal.equation.shortfall(values) != 0))
+  (@cost(values), @has_own_bands + sharing.map(goal => goal.equation.shortfall(values) != 0))
 }
 
 pub fn Search.improve(self, edit values: Vector, edit rng: random.Rng) {

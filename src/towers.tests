@@ -21,9 +21,14 @@ pub fn list_of(rows: [Text]) -> PriceList {
 pub fn summary(tables: Tables) -> Text {
   [
     tables.bases.map((plan, base) => "{plan}={money.plain(base)}").join(" "),
-    tables.bands.list.map(band => "{band.from}..{band.to}={money.plain(band.premium)}").join(" "),
+    band_summary(tables.bands)
+      + tables.own_bands.map((plan, bands) => " ({plan} {band_summary(bands)})").join(""),
     tables.extras.map(row => premium_summary(row)).join(" "),
   ].join(" | ").trim()
+}
+
+fn band_summary(bands: Bands) -> Text {
+  bands.list.map(band => "{band.from}..{band.to}={money.plain(band.premium)}").join(" ")
 }
 
 fn premium_summary(row: FeaturePremium) -> Text {
@@ -41,6 +46,8 @@ pub data Shape {
   percent_odd: Int = 0,
   percent_tenth: Int = 0,  // These prices have lost a zero.
   percent_sold: Int = 0,
+  percent_own_bands: Int = 0,  // The first plan always has the shared amounts.
+  percent_own_premiums: Int = 0,
 }
 
 pub data Tower { list: PriceList, tables: Tables }
@@ -61,7 +68,7 @@ pub fn build(shape: Shape, seed: Int) -> Tower {
       apartment.is_sold = rng.below(100) < shape.percent_sold
       if apartment.is_sold or rng.below(100) < shape.percent_odd {
         apartment.price = odd_price(apartment.price, edit rng)
-      } else if shape.percent_tenth > 0 and rng.below(100) < shape.percent_tenth {
+      } else if happens(shape.percent_tenth, edit rng) {
         apartment.price = Money.units(apartment.price.units / 10)
       }
 
@@ -73,20 +80,42 @@ pub fn build(shape: Shape, seed: Int) -> Tower {
 }
 
 fn random_tables(shape: Shape, edit rng: random.Rng) -> Tables {
-  var bases = Map<Text, Money>(), bands = Bands.new(), premium: Money = 0
+  var bases = Map<Text, Money>()
   for plan in 0..shape.plans { bases["P{plan}"] = Money(rng.between(400, 1500) * 1000) }
-  for floor in 1..=shape.floors {
-    bands.add_floor(floor, premium)
-    if rng.below(shape.band_height) == 0 { premium += Money(rng.between(1, 8) * 2500) }
-  }
-
+  bands = random_bands(shape, edit rng)
   extras = List.filled_by(shape.stack_features + shape.scattered_features, index => FeaturePremium {
     features: ["f{index}"],
     premium: Money(rng.between(1, 60) * 1000),
   })
 
-  Tables { bases, bands, extras }
+  var tables = Tables { bases, bands, extras }
+  for plan in 1..shape.plans {
+    if happens(shape.percent_own_bands, edit rng) {
+      tables.own_bands["P{plan}"] = random_bands(shape, edit rng)
+    }
+
+    for edit extra in tables.extras {
+      if happens(shape.percent_own_premiums, edit rng) {
+        extra.own["P{plan}"] = extra.premium + Money(rng.between(1, 60) * 1000)
+      }
+    }
+  }
+
+  tables
 }
+
+fn random_bands(shape: Shape, edit rng: random.Rng) -> Bands {
+  var bands = Bands.new(), premium: Money = 0
+  for floor in 1..=shape.floors {
+    bands.add_floor(floor, premium)
+    if rng.below(shape.band_height) == 0 { premium += Money(rng.between(1, 8) * 2500) }
+  }
+
+  bands
+}
+
+// It draws no number for 0 percent, so a new kind of oddity leaves the other towers as they were.
+fn happens(percent: Int, edit rng: random.Rng) -> Bool { percent > 0 and rng.below(100) < percent }
 
 fn odd_price(price: Money, edit rng: random.Rng) -> Money {
   match rng.below(5) {
