@@ -18,7 +18,7 @@ type Vote = (Residue, Residue)
 pub fn estimate(model: Model, edit rng: random.Rng) -> Vector {
   var solver = Solver.new(model.unknowns()), voters = comparisons(model)
   rng.shuffle(edit voters)
-  while not solver.free.is_empty() {
+  while not solver.is_settled() {
     fingerprint = solver.fingerprint(edit rng)
     voters.retain(voter => voter.total(fingerprint) != 0)
     for winner in winners(voters.map(voter => vote(voter, fingerprint, solver.values))) {

@@ -23,12 +23,8 @@ fn unsettled_amounts(tables: Tables, fitting: PriceList) -> List<Text> {
   }
 
   // Amounts that can move together without changing any price could have been split another way.
-  for direction in solver.free {
-    var moving = List<Text>()
-    for unknown, rate in direction {
-      if rate != 0 { moving.push(names[unknown]) }
-    }
-
+  for direction in solver.free() {
+    moving = direction.map(((unknown, _)) => names[unknown])
     doubts.push(
       if moving is [only] {
         "No price that fits the pattern shows the amount for {only}."
@@ -40,8 +36,9 @@ fn unsettled_amounts(tables: Tables, fitting: PriceList) -> List<Text> {
 
   // If one price can change and the tables follow it without missing any other, nothing checks it.
   var unchecked = List<Text>()
-  for at, direction in solver.releases {
-    if equations.count(equation => equation.total(direction) != 0) == 1 {
+  for at, direction in solver.releases() {
+    rates = linear.dense(direction, names.size)
+    if equations.count(equation => equation.total(rates) != 0) == 1 {
       unchecked.push(units[accepted[at]])
     }
   }

@@ -3,7 +3,7 @@
 import random
 import ./apartments { Apartment }
 import ./bands { Bands }
-import ./linear { Equation, Solver, Vector }
+import ./linear { Adder, Direction, Equation, Solver, Sparse, Vector }
 import ./model { Model }
 import ./modular { Residue }
 import ./tables { Tables }
@@ -38,6 +38,8 @@ const distances_tried = 8
 
 pub type Search {
   goals: List<Goal>,
+  // for each unknown, the goals that it's in, and its sign there
+  terms: List<Sparse>,
   largest_amount: Int,
   has_own_bands: List<Bool>,  // for each plan, in order of precedence
 }
@@ -65,7 +67,18 @@ pub fn Search.new(model: Model) -> Search {
   }
 
   has_own_bands = model.plans_by_precedence().map(alike => model.has_own_bands(alike[0].plan))
-  Search { goals, largest_amount: model.largest_amount(), has_own_bands }
+  terms = terms_of(goals, model.unknowns())
+  Search { goals, terms, largest_amount: model.largest_amount(), has_own_bands }
+}
+
+fn terms_of(goals: [Goal], unknowns: Size) -> List<Sparse> {
+  var terms = List.filled(unknowns, Sparse())
+  for index, goal in goals {
+    for unknown in goal.equation.plus { terms[unknown].push((index, 1)) }
+    for unknown in goal.equation.minus { terms[unknown].push((index, modular.of(-1))) }
+  }
+
+  terms
 }
 
 // Each plan's median price. Of two middle prices it takes the one that's nearer the whole tower's,
@@ -91,6 +104,8 @@ fn middle_prices(apartments: [Apartment]) -> (Int, Int) {
 fn Goal.cost(self, shortfall: Residue) -> Int {
   if shortfall == 0 { 0 } else if modular.to_int(shortfall) > 0 { @if_under } else { @if_over }
 }
+
+fn Goal.least(self) -> Int { min(@if_over, @if_under) }
 
 pub fn Search.cost(self, values: Vector) -> Int {
   @goals.sum(goal => goal.cost(goal.equation.shortfall(values)))
@@ -122,47 +137,62 @@ pub fn Search.score(self, values: Vector) -> Score {
 }
 
 pub fn Search.improve(self, edit values: Vector, edit rng: random.Rng) {
-  var idle_rounds = 0
+  var shortfalls = @goals.map(goal => goal.equation.shortfall(values))
+  var idle_rounds = 0, adder = Adder.new(@goals.size)
   while idle_rounds < patience {
     idle_rounds += 1
-    for direction in @directions(values, edit rng) {
-      distance = @best_distance(values, direction) else continue
+    for direction in @directions(shortfalls, edit rng) {
+      for (unknown, rate) in direction { adder.add(@terms[unknown], rate) }
+      slopes = adder.take_sum()
+      if not @may_gain(shortfalls, slopes) { continue }
+      distance = @best_distance(values, direction, shortfalls, slopes) else continue
       linear.advance(edit values, direction, distance)
+      linear.advance(edit shortfalls, slopes, modular.subtract(0, distance))
       idle_rounds = 0
     }
   }
 }
 
+// A move gives up each goal that it affects and that's met, which mostly outweighs all the others.
+fn Search.may_gain(self, shortfalls: Vector, slopes: Sparse) -> Bool {
+  0 <= slopes.sum(((index, _)) => {
+    shortfall = shortfalls[index]
+    if shortfall == 0 { -@goals[index].least() } else { @goals[index].cost(shortfall) }
+  })
+}
+
 // Picks at random just enough of the goals that are met to fix the amounts, and returns the ways
 // to give up one of those and keep the rest. Such a move changes every amount that depends on it.
-fn Search.directions(self, values: Vector, edit rng: random.Rng) -> List<Vector> {
-  var met = @goals.filter(goal => goal.equation.shortfall(values) == 0)
+fn Search.directions(self, shortfalls: Vector, edit rng: random.Rng) -> List<Direction> {
+  var met = List.filled_by(@goals.size, index => index).filter(index => shortfalls[index] == 0)
   rng.shuffle(edit met)
 
   // With sharing and the cheap goals first, whole bands move, and for all the plans at once.
   // Otherwise it's mostly single floors, and one plan's premiums.
   if rng.chance(0.5) {
-    met.sort_by(goal => if goal.is_sharing { 0 } else { goal.if_over })
+    met.sort_by_int(index => if @goals[index].is_sharing { 0 } else { @goals[index].if_over })
   }
 
-  var solver = Solver.new(values.size)
-  for goal in met { solver.accept(goal.equation) }
-  solver.free + solver.releases
+  var solver = Solver.new(@terms.size)
+  for index in met { solver.accept(@goals[index].equation) }
+  solver.free() + solver.releases()
 }
 
 // Returns how far to move in this direction, or none if nothing there is better.
-fn Search.best_distance(self, values: Vector, direction: Vector) -> Residue? {
+fn Search.best_distance(
+  self,
+  values: Vector,
+  direction: Direction,
+  shortfalls: Vector,
+  slopes: Sparse,
+) -> Residue? {
   // Each goal that the move affects is met at exactly one distance.
-  var affected = List<(Int, Residue, Residue)>(), savings = Map<Residue, Int>()
-  var at_stake = 0
-  for index, goal in @goals {
-    slope = goal.equation.total(direction)
-    if slope == 0 { continue }
-    shortfall = goal.equation.shortfall(values)
-    affected.push((index, shortfall, slope))
-    least = min(goal.if_over, goal.if_under)
-    savings.get_or_insert(modular.divide(shortfall, slope), 0) += least
-    at_stake += least
+  var affected = slopes.map(((index, slope)) => (index, shortfalls[index], slope))
+  affected.sort_by_int(((index, _, _)) => index)
+  var savings = Map<Residue, Int>(), at_stake = 0
+  for (index, shortfall, slope) in affected {
+    savings.get_or_insert(modular.divide(shortfall, slope), 0) += @goals[index].least()
+    at_stake += @goals[index].least()
   }
 
   var best: Residue? = none, best_score = @score_at(affected, 0)
@@ -194,8 +224,9 @@ fn Search.score_at(self, affected: [(Int, Residue, Residue)], distance: Residue)
   (cost, has_own)
 }
 
-fn Search.stays_in_range(self, values: Vector, direction: Vector, distance: Residue) -> Bool {
-  var moved = copy values
-  linear.advance(edit moved, direction, distance)
-  moved.all(value => modular.to_int(value).abs() <= @largest_amount)
+fn Search.stays_in_range(self, values: Vector, direction: Direction, distance: Residue) -> Bool {
+  direction.all(((unknown, rate)) => {
+    moved = modular.add(values[unknown], modular.multiply(rate, distance))
+    modular.to_int(moved).abs() <= @largest_amount
+  })
 }
