@@ -10,31 +10,47 @@ import ./rough_fit
 import ./simplify { Score, Search, plan_cost }
 import ./tables { Tables }
 
-// The search ends when this many of the most promising drafts have led to nothing better.
+// A round ends when this many drafts, for each unit of effort, have led to nothing better.
 const drafts_tried = 8
+
+// A small list says less about each plan and is quick to search, so it gets more rounds and drafts.
+table effort_for(apartments: Size) -> Int {
+  0..=300   => 3
+  301..=800 => 2
+  else      => 1
+}
 
 data Found { tables: Tables, score: Score }
 
 data Tower {
   model: Model,
   plans: List<List<Apartment>>,  // each plan's apartments, in order of precedence
+  effort: Int,
 }
 
 // `shared` has the tables that the list gets when every amount is shared.
 pub fn simplest(model: Model, shared: Tables) -> Tables {
-  tower = Tower { model, plans: model.plans_by_precedence() }
-  var rng = random.new(0)
-  var best = tower.explore(shared, edit rng)
-
-  // These show which bands each plan would have by itself.
-  apart = tower.explore(tower.unshared(best.tables), edit rng).tables
-  var drafts = tower.regroupings(apart) + tower.neighbors(best.tables, apart)
-  while tower.first_better(drafts, best.score, edit rng) is some(better) {
-    best = better
-    drafts = tower.neighbors(best.tables, apart)
+  tower = Tower {
+    model,
+    plans: model.plans_by_precedence(),
+    effort: effort_for(model.apartments.size),
   }
 
-  tower.explore(best.tables, edit rng).tables
+  var rng = random.new(0)
+  var best = tower.explore(shared, edit rng)
+  for _ in 0..tower.effort {
+    // These show which bands each plan would have by itself.
+    apart = tower.explore(tower.unshared(best.tables), edit rng).tables
+    var drafts = tower.regroupings(apart) + tower.neighbors(best.tables, apart, edit rng)
+    while tower.first_better(drafts, best.score, edit rng) is some(better) {
+      best = better
+      drafts = tower.neighbors(best.tables, apart, edit rng)
+    }
+
+    best = tower.explore(best.tables, edit rng)
+  }
+
+  best.tables
 }
 
 fn Tower.model_of(self, tables: Tables) -> Model { @model.by_plan(tables.own_bands.keys()) }
@@ -62,7 +78,7 @@ fn Tower.first_better(self, drafts: [Tables], to_beat: Score, edit rng: random.R
 
   var tried = Set<List<Text>>()
   for draft in scored.sorted_by(each => each.score) {
-    if tried.size == drafts_tried { break }
+    if tried.size == drafts_tried * @effort { break }
     if not tried.add(draft.tables.own_bands.keys().sorted()) { continue }
     model = @model_of(draft.tables)
     found = improve(model, model.values(draft.tables), edit rng)
@@ -72,16 +88,20 @@ fn Tower.first_better(self, drafts: [Tables], to_beat: Score, edit rng: random.R
   none
 }
 
-// One plan changes between shared and own bands, or all those do that gain by it, or another plan's
-// bands become the shared ones.
-fn Tower.neighbors(self, tables: Tables, apart: Tables) -> List<Tables> {
+// One plan changes between shared and own bands, or all those do that gain by it, or the shared
+// bands go to another group of plans.
+fn Tower.neighbors(self, tables: Tables, apart: Tables, edit rng: random.Rng) -> List<Tables> {
   var settled = copy tables
   for alike in @plans {
     other = switched(settled, alike, apart)
     if plan_cost(other, alike) < plan_cost(settled, alike) { settled = other }
   }
 
-  @plans.map(alike => switched(tables, alike, apart)) + [settled] + @regroupings(@unshared(tables))
+  unshared = @unshared(tables)
+  @plans.map(alike => switched(tables, alike, apart))
+    + [settled]
+    + @regroupings(unshared)
+    + List.filled_by(drafts_tried * @effort, _ => @random_regrouping(unshared, edit rng))
 }
 
 // Gives every plan its own copy of the bands that it uses.
@@ -106,6 +126,15 @@ fn Tower.regroupings(self, unshared: Tables) -> List<Tables> {
   }
 
   drafts
+}
+
+// Plans may belong together even if that only shows once their premiums have changed too.
+fn Tower.random_regrouping(self, take tables: Tables, edit rng: random.Rng) -> Tables {
+  for alike in @plans {
+    if rng.chance(0.5) { tables = with_shared_bands(tables, alike) }
+  }
+
+  tables
 }
 
 fn switched(tables: Tables, alike: [Apartment], apart: Tables) -> Tables {

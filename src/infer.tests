@@ -218,3 +218,23 @@ test "by plan, the tables are at least as simple as those that a hard list was b
   found = recast(tower.list, is_by_plan: true).tables
   expect complexity(found, tower.list) <= complexity(tower.tables, tower.list)
 }
+
+const shapes_with_one_stack_each: List<Shape> = [
+  Shape { floors: 30, stacks: 8, plans: 8, scattered_features: 10 },
+  Shape { floors: 10, stacks: 5, plans: 5, stack_features: 3, band_height: 3 },
+]
+
+test "that holds even if no plan has two apartments on a floor to compare" {
+  set_time_limit(120s)
+  shape = Shape {
+    ..shapes_with_one_stack_each[each(0..shapes_with_one_stack_each.size)],
+    percent_own_bands: 50,
+    percent_own_premiums: 10,
+    percent_odd: 5,
+    percent_sold: 20,
+  }
+
+  tower = towers.build(shape, each(0..4))
+  found = recast(tower.list, is_by_plan: true).tables
+  expect complexity(found, tower.list) <= complexity(tower.tables, tower.list)
+}

@@ -161,6 +161,15 @@ pub fn Model.shared_premium_equations(self) -> List<Equation> {
   List.filled_by(@own_premiums.size, at => Equation { plus: [@own_premium_unknown(at)] })
 }
 
+pub fn Model.without_own_amounts(self, equation: Equation) -> Equation {
+  first_own = @own_premium_unknown(0)
+  Equation {
+    plus: equation.plus.filter(unknown => unknown < first_own),
+    minus: equation.minus.filter(unknown => unknown < first_own),
+    target: equation.target,
+  }
+}
+
 // An amount beyond twice the top price is either absurd or a fraction in disguise.
 pub fn Model.largest_amount(self) -> Int {
   2 * (@apartments.map(each => each.price.units).max() else 0) / @cents_per_unit
