@@ -59,15 +59,17 @@ fn explain(unit: Str, apartment: Apartment, tables: Tables, step: Money) -> Exce
 // The price may be right, and the slip in another of the row's cells.
 fn other_readings(apartment: Apartment, tables: Tables, difference: Money) -> List<Text> {
   var readings = List<Text>()
-  for extra in tables.extras {
-    has = extra.applies_to(apartment)
-    if has and difference == -extra.premium { readings.push("would fit without {extra.name()}") }
-    if not has and difference == extra.premium { readings.push("would fit with {extra.name()}") }
+  for row in tables.premium_rows() {
+    if not row.users.has(apartment.plan) { continue }
+    has = row.applies_to(apartment)
+    if has and difference == -row.premium { readings.push("would fit without {row.name()}") }
+    if not has and difference == row.premium { readings.push("would fit with {row.name()}") }
   }
 
-  own_base = tables.bases[apartment.plan]
-  for plan, base in tables.bases {
-    if difference == base - own_base { readings.push("would fit as plan {plan}") }
+  var moved = copy apartment
+  for plan, _ in tables.bases {
+    moved.plan = plan
+    if tables.price(moved) == apartment.price { readings.push("would fit as plan {plan}") }
   }
 
   readings

@@ -82,3 +82,27 @@ test "in a sparse, uneven tower too, a digit too many or too few is a likely typ
   expect mistyped.filter(unit => not found.any(each => each.unit == unit and each.is_likely_typo))
     == []
 }
+
+test "other readings go by the amounts that each plan really gets" {
+  usual: List<Text> = [
+    "1,A,,500", "1,A,sea,525", "2,A,,512", "2,A,sea,537", "3,A,,512",
+    "1,B,,710", "1,B,sea,773", "2,B,,743", "2,B,sea,806",
+  ]
+
+  (row, notes) = each(
+    ("1,A,,525", "would fit with sea"),
+    ("1,A,,563", ""),
+    ("1,B,,773", "would fit with sea (plan B)"),
+    ("2,B,sea,743", "would fit without sea (plan B)"),
+    ("1,B,,735", ""),
+    ("2,A,sea,806", "would fit as plan B"),
+    ("2,B,sea,537", "would fit as plan A"),
+    ("2,A,sea,747", ""),  // This is only B's base, with the shared amounts.
+    ("3,A,,743", ""),     // B's bands don't reach this floor.
+    ("2,B,sea,860", "two digits swapped"),
+  )
+
+  list = list_of(usual + usual + usual + [row])
+  found = find(list, infer.recast(list, is_by_plan: true))
+  expect found.map(each => each.notes.join("; ")) == [notes]
+}

@@ -7,7 +7,7 @@ import ./exceptions { Exception }
 import ./money { pretty, signed }
 import ./pricing { Pricing }
 import ./sheet { Sheet }
-import ./tables { Tables }
+import ./tables { BandSet, Tables, Users }
 
 // The apartments for sale, and those of them that the tables price exactly.
 data Evidence { for_sale: List<Apartment>, fitting: List<Apartment> }
@@ -16,14 +16,21 @@ fn Evidence.support(self, is_relevant: fn(Apartment) -> Bool) -> Text {
   "{@fitting.count(each => is_relevant(each))} of {@for_sale.count(each => is_relevant(each))}"
 }
 
+fn Evidence.among(self, users: Users) -> Evidence {
+  Evidence {
+    for_sale: @for_sale.filter(each => users.has(each.plan)),
+    fitting: @fitting.filter(each => users.has(each.plan)),
+  }
+}
+
 pub fn write(parsed: Sheet, pricing: Pricing) -> Text {
   fitting = exceptions.fitting(parsed.list, pricing)
   evidence = Evidence { for_sale: apartments.for_sale(parsed.list), fitting: fitting.values() }
   odd = exceptions.find(parsed.list, pricing)
   sections = [
-    summary(parsed, evidence),
+    summary(parsed, evidence, pricing.exceptions_if_shared),
     base_section(pricing.tables, evidence),
-    band_section(pricing.tables, evidence),
+    pricing.tables.band_sets().map(set => band_section(set, evidence.among(set.users))).join("\n"),
     feature_section(pricing.tables, evidence),
     exception_section(
       "Likely typing errors (kept as listed)",
@@ -36,7 +43,7 @@ pub fn write(parsed: Sheet, pricing: Pricing) -> Text {
   sections.filter(section => not section.is_empty()).join("\n")
 }
 
-fn summary(parsed: Sheet, evidence: Evidence) -> Text {
+fn summary(parsed: Sheet, evidence: Evidence, exceptions_if_shared: Int?) -> Text {
   fitting = evidence.fitting.size
   odd = evidence.for_sale.size - fitting
   sold = parsed.list.size - evidence.for_sale.size
@@ -44,6 +51,10 @@ fn summary(parsed: Sheet, evidence: Evidence) -> Text {
     "{parsed.list.size.with_noun("apartment", "apartments")}: {fitting.with_commas()} priced by the tables, "
       + "{odd.with_noun("exception", "exceptions")}, {sold.with_commas()} sold at contract prices.",
   ]
+
+  if exceptions_if_shared is some(count) {
+    lines.push("Without --by-plan: {count.with_noun("exception", "exceptions")}.")
+  }
 
   if evidence.for_sale.is_empty() {
     lines.push("Nothing is for sale, so there's no pattern to find.")
@@ -78,14 +89,15 @@ fn base_section(tables: Tables, evidence: Evidence) -> Text {
   section("Base prices", ["Plan", "Base", "Fit"], [:left, :right, :right], rows)
 }
 
-fn band_section(tables: Tables, evidence: Evidence) -> Text {
+fn band_section(set: BandSet, evidence: Evidence) -> Text {
   var rows = List<List<Text>>()
-  for band in tables.bands.list {
+  for band in set.bands.list {
     support = evidence.support(each => band.covers(each.floor))
     rows.push([band.name(), signed(band.premium), support, boundary_note(band, evidence)])
   }
 
-  section("Floor bands", ["Floors", "Premium", "Fit"], [:left, :right, :right], rows)
+  title: Text = if set.users is :only(plan) { "Floor bands for plan {plan}" } else { "Floor bands" }
+  section(title, ["Floors", "Premium", "Fit"], [:left, :right, :right], rows)
 }
 
 // The floors at either end of a band may have only sold apartments or exceptions, or not exist.
@@ -99,12 +111,12 @@ fn boundary_note(band: Band, evidence: Evidence) -> Text {
 
 fn feature_section(tables: Tables, evidence: Evidence) -> Text {
   var rows = List<List<Text>>()
-  for extra in tables.extras {
+  for row in tables.premium_rows() {
     rows.push([
-      extra.name(),
-      signed(extra.premium),
-      evidence.support(each => extra.applies_to(each)),
-      if extra.features.size > 1 { "inseparable: always together, so one premium" } else { "" },
+      row.name(),
+      signed(row.premium),
+      evidence.support(each => row.applies_to(each)),
+      if row.extra.features.size > 1 { "inseparable: always together, so one premium" } else { "" },
     ])
   }
 
@@ -140,7 +152,7 @@ fn section(
   if rows.is_empty() { return "" }
   rows.insert(0, header)
   lines = unicode.format_table(rows, alignments).lines().map(line => "  {line.trim_end()}\n")
-  "{title}\n{lines.join("")}"
+  paragraph([title]) + lines.join("")
 }
 
 // Names come from the spreadsheet, so they may hold characters that a terminal would act on.

@@ -1,9 +1,9 @@
 import ./infer
 import ./towers { Shape }
 
-fn report_for(text: Str) -> Text {
+fn report_for(text: Str, is_by_plan: Bool = false) -> Text {
   parsed = sheet.parse(text)
-  write(parsed, infer.recast(parsed.list))
+  write(parsed, infer.recast(parsed.list, is_by_plan))
 }
 
 test "reports the pattern, inseparable features, typing errors and exceptions" {
@@ -164,4 +164,61 @@ test "where contract prices are given, each sale that's kept at its list price i
       "\nNo contract price is given, so the list price is kept for: {kept.join(", ")}."
     )
   }
+}
+
+test "by plan, each row counts only the apartments that use it" {
+  rows: List<Text> = [
+    "1,A,,500", "1,A,sea,525", "2,A,,500", "3,A,,512", "3,A,sea,537",
+    "1,B,,710", "1,B,sea,773", "3,B,,743", "3,B,sea,806",
+  ]
+
+  list = towers.list_of(rows + rows + ["2,B,,999"])
+  parsed = Sheet { ..sheet.parse("unit,floor,plan,price,status,Agent\n1,1,A,5,,"), list }
+  expect write(parsed, infer.recast(list, is_by_plan: true)).trim_end() == """
+    19 apartments: 18 priced by the tables, 1 exception, 0 sold at contract prices.
+    Without --by-plan: 7 exceptions.
+    Columns that weren't used (see --feature): Agent.
+
+    Base prices
+      Plan  Base       Fit
+      A      500  10 of 10
+      B      710    8 of 9
+
+    Floor bands
+      Floors  Premium     Fit
+      1 to 2        0  6 of 6
+      3           +12  4 of 4
+
+    Floor bands for plan B
+      Floors  Premium     Fit
+      1 to 2        0  4 of 5  no evidence above floor 1
+      3           +33  4 of 4
+
+    Feature premiums
+      Feature       Premium     Fit
+      sea               +25  4 of 4
+      sea (plan B)      +63  4 of 4
+
+    Exceptions
+      Unit  Listed  Tables  Difference
+      19       999     710        +289
+    """
+}
+
+test "control characters in the name of a plan with its own amounts don't reach the terminal" {
+  var text = "unit,floor,plan,price,view\n"
+  for index, row in [
+    "1,A,5,",
+    "2,A,6,",
+    "2,A,7,y",
+    "1,B\u{1b},5,",
+    "2,B\u{1b},8,",
+    "2,B\u{1b},15,y",
+  ] {
+    for again in 0..3 { text.add("{index}-{again},{row}\n") }
+  }
+
+  report = report_for(text, is_by_plan: true)
+  expect report.contains("Floor bands for plan B") and report.contains("view (plan B")
+  expect not report.contains("\u{1b}")
 }

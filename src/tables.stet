@@ -87,3 +87,42 @@ fn FeaturePremium.charge_for(self, apartment: Apartment) -> Money {
 }
 
 pub fn FeaturePremium.name(self) -> Text { @features.join(" + ") }
+
+// The plans that an amount is for.
+pub type Users = all_but(Set<Text>) | only(Text)
+
+pub fn Users.has(self, plan: Str) -> Bool {
+  match self {
+    :all_but(others) => not others.has(plan)
+    :only(owner) => plan == owner
+  }
+}
+
+// Names an amount as the report does, as in "sea (plan B)".
+pub fn Users.label(self, name: Str) -> Text {
+  if self is :only(plan) { "{name} (plan {plan})" } else { name }
+}
+
+pub data BandSet { bands: Bands, users: Users }
+
+// The shared bands, and then each plan's own.
+pub fn Tables.band_sets(self) -> List<BandSet> {
+  [BandSet { bands: @bands, users: :all_but(Set.of(@own_bands.keys())) }]
+    + @own_bands.map((plan, bands) => BandSet { bands, users: :only(plan) })
+}
+
+pub data PremiumRow { extra: FeaturePremium, premium: Money, users: Users }
+
+// Each shared premium, followed by the plans' own for the same features.
+pub fn Tables.premium_rows(self) -> List<PremiumRow> {
+  @extras.flat_map(extra => {
+    [PremiumRow { extra, premium: extra.premium, users: :all_but(Set.of(extra.own.keys())) }]
+      + extra.own.map((plan, premium) => PremiumRow { extra, premium, users: :only(plan) })
+  })
+}
+
+pub fn PremiumRow.applies_to(self, apartment: Apartment) -> Bool {
+  @extra.applies_to(apartment) and @users.has(apartment.plan)
+}
+
+pub fn PremiumRow.name(self) -> Text { @users.label(@extra.name()) }
