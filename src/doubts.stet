@@ -4,7 +4,7 @@ import unicode
 import ./apartments { Apartment, PriceList }
 import ./linear { Equation, Solver }
 import ./money { Money }
-import ./tables { FeaturePremium, Tables }
+import ./tables { BandSet, PremiumRow, Tables }
 import ./typos
 
 // Returns a sentence for each doubt. `fitting` has the apartments that the tables price exactly.
@@ -14,9 +14,15 @@ pub fn find(tables: Tables, fitting: PriceList) -> List<Text> {
 }
 
 fn unsettled_amounts(tables: Tables, fitting: PriceList) -> List<Text> {
-  names = amount_names(tables)
+  amounts = Amounts {
+    premiums: tables.premium_rows(),
+    sets: tables.band_sets(),
+    plans: tables.bases.keys(),
+  }
+
+  names = amounts.names()
   units = fitting.keys()
-  equations = fitting.values().map(apartment => equation_for(tables, apartment))
+  equations = fitting.values().map(apartment => amounts.equation_for(apartment))
   var solver = Solver.new(names.size), accepted = List<Int>(), doubts = List<Text>()
   for index, equation in equations {
     if solver.accept(equation) { accepted.push(index) }
@@ -54,10 +60,10 @@ fn unsettled_amounts(tables: Tables, fitting: PriceList) -> List<Text> {
 
 fn odd_amounts(tables: Tables, fitting: [Apartment]) -> List<Text> {
   var doubts = List<Text>()
-  for extra in tables.extras {
-    if extra.premium != 0 and fills_whole_floors(extra, fitting) {
+  for row in tables.premium_rows() {
+    if row.premium != 0 and fills_whole_floors(row, tables, fitting) {
       doubts.push(
-        "The amount for {extra.name()} may be a floor premium, since every apartment on its floors has it."
+        "The amount for {row.name()} may be a floor premium, since every apartment on its floors has it."
       )
     }
   }
@@ -70,60 +76,102 @@ fn odd_amounts(tables: Tables, fitting: [Apartment]) -> List<Text> {
 }
 
 // Features go first, which makes the solver blame each tangle on a feature where it can. The lowest
-// band is left out, since it's always 0.
-fn amount_names(tables: Tables) -> List<Text> {
-  var names = tables.extras.map(extra => extra.name())
-  for index, band in tables.bands.list {
-    if index > 0 { names.push("floor band {band.name()}") }
+// band of each set is left out, since it's always 0.
+data Amounts { premiums: List<PremiumRow>, sets: List<BandSet>, plans: List<Text> }
+
+fn Amounts.names(self) -> List<Text> {
+  var names = @premiums.map(row => row.name())
+  for set in @sets {
+    for index, band in set.bands.list {
+      if index > 0 { names.push(set.users.label("floor band {band.name()}")) }
+    }
   }
 
-  names + tables.bases.map((plan, _) => "plan {plan}")
+  names + @plans.map(plan => "plan {plan}")
 }
 
-fn equation_for(tables: Tables, apartment: Apartment) -> Equation {
-  var used = tables.extras.map(extra => extra.applies_to(apartment))
-  for index, band in tables.bands.list {
-    if index > 0 { used.push(band.covers(apartment.floor)) }
+fn Amounts.equation_for(self, apartment: Apartment) -> Equation {
+  var used = @premiums.map(row => row.applies_to(apartment))
+  for set in @sets {
+    is_user = set.users.has(apartment.plan)
+    for index, band in set.bands.list {
+      if index > 0 { used.push(is_user and band.covers(apartment.floor)) }
+    }
   }
 
-  used.append(tables.bases.map((plan, _) => plan == apartment.plan))
+  used.append(@plans.map(plan => plan == apartment.plan))
   Equation { plus: List.filled_by(used.size, unknown => unknown).filter(unknown => used[unknown]) }
 }
 
-fn fills_whole_floors(extra: FeaturePremium, fitting: [Apartment]) -> Bool {
-  floors = Set.of(fitting.filter(each => extra.applies_to(each)).map(each => each.floor))
-  not floors.is_empty() and fitting.all(each => extra.applies_to(each) == floors.has(each.floor))
+fn fills_whole_floors(row: PremiumRow, tables: Tables, fitting: [Apartment]) -> Bool {
+  floors = Set.of(fitting.filter(each => row.applies_to(each)).map(each => floor_of(each, tables)))
+  not floors.is_empty()
+    and fitting.all(each => row.extra.applies_to(each) or not floors.has(floor_of(each, tables)))
 }
 
-data Entry { name: Text, amount: Money, uses: Int }
+// A plan with its own bands has its floors to itself.
+fn floor_of(apartment: Apartment, tables: Tables) -> (Int, Text?) {
+  (apartment.floor, if tables.own_bands.has(apartment.plan) { apartment.plan } else { none })
+}
+
+// A plan or a feature, and the apartments that have it and fit.
+data Entry { name: Text, amount: Money, users: List<Apartment> }
 
 fn misspellings(tables: Tables, fitting: [Apartment]) -> List<Text> {
   plans = tables.bases.map((plan, base) => {
-    Entry { name: plan, amount: base, uses: fitting.count(each => each.plan == plan) }
+    Entry { name: plan, amount: base, users: fitting.filter(each => each.plan == plan) }
   })
 
   extras = tables.extras.map(extra => {
     Entry {
       name: extra.name(),
       amount: extra.premium,
-      uses: fitting.count(each => extra.applies_to(each)),
+      users: fitting.filter(each => extra.applies_to(each)),
     }
   })
 
-  lookalikes("plan", plans) + lookalikes("feature", extras)
+  lookalikes("plan", plans, (apartment, _, common) => {
+    tables.price(Apartment { ..apartment, plan: plans[common].name }) == apartment.price
+  })
+    + lookalikes("feature", extras, (apartment, rare, common) => {
+      tables.extras[rare].premium_for(apartment.plan)
+        == tables.extras[common].premium_for(apartment.plan)
+    })
 }
 
-fn lookalikes(kind: Str, entries: [Entry]) -> List<Text> {
-  entries.filter_map(rare => {
-    common = try entries.first_where(other => is_misspelling(rare, other))
-    "The {kind} \"{rare.name}\" may be a typing error for \"{common.name}\", which costs the same."
-  })
+// `costs_the_same` says whether an apartment would keep its price with the second entry in place of
+// the first.
+fn lookalikes(
+  kind: Str,
+  entries: [Entry],
+  costs_the_same: fn(Apartment, Int, Int) -> Bool,
+) -> List<Text> {
+  var doubts = List<Text>()
+  for at, rare in entries {
+    if rare.users.size > 2 { continue }
+    for other, common in entries {
+      if rare.users.size >= common.users.size { continue }
+      is_same_amount = if rare.users.is_empty() {
+        rare.amount == common.amount
+      } else {
+        rare.users.all(each => costs_the_same(each, at, other))
+      }
+
+      if is_same_amount and is_misspelling(rare.name, common.name) {
+        doubts.push(
+          "The {kind} \"{rare.name}\" may be a typing error for \"{common.name}\", which costs the same."
+        )
+        break
+      }
+    }
+  }
+
+  doubts
 }
 
 // Short names such as A1 and A2 are alike on purpose, so they may differ only in case.
-fn is_misspelling(rare: Entry, common: Entry) -> Bool {
-  if rare.uses > 2 or rare.uses >= common.uses or rare.amount != common.amount { return false }
-  typed = unicode.name_key(rare.name).char_list()
-  meant = unicode.name_key(common.name).char_list()
+fn is_misspelling(rare: Str, common: Str) -> Bool {
+  typed = unicode.name_key(rare).char_list()
+  meant = unicode.name_key(common).char_list()
   typed == meant or (typed.size >= 4 and typos.one_keystroke(typed, meant) is not none)
 }

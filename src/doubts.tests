@@ -1,10 +1,11 @@
+import ./bands { Bands }
 import ./exceptions
 import ./infer
 import ./towers { list_of }
 
-fn doubts_about(rows: [Text]) -> List<Text> {
+fn doubts_about(rows: [Text], is_by_plan: Bool = false) -> List<Text> {
   list = list_of(rows)
-  pricing = infer.recast(list)
+  pricing = infer.recast(list, is_by_plan)
   find(pricing.tables, exceptions.fitting(list, pricing))
 }
 
@@ -48,4 +49,50 @@ test "spots a misspelled plan or feature" {
     "The plan \"2b\" may be a typing error for \"2B\", which costs the same.",
     "The feature \"sea veiw\" may be a typing error for \"sea view\", which costs the same.",
   ]
+}
+
+const plan_a: List<Text> = ["1,A,,500", "1,A,sea,530", "2,A,,510", "2,A,sea,540", "3,A,,510"]
+
+// The doubts about a tower in which A has the shared amounts, and these rows are given as well.
+fn doubts_by_plan(rows: [Text]) -> List<Text> {
+  doubts_about(twice(twice(plan_a)) + rows, is_by_plan: true)
+}
+
+// The search has no reason to choose these tables, so they're made by hand.
+test "own amounts are named with their plan" {
+  list = list_of(twice(plan_a + ["1,B,,700", "2,B,sea,790"]))
+  var tables = infer.recast(list_of(plan_a)).tables, own_bands = Bands.new()
+  own_bands.add_floor(1, 0)
+  own_bands.add_floor(2, 40)
+  tables.bases["B"] = 700
+  tables.own_bands["B"] = own_bands
+  tables.extras[0].own["B"] = 50
+  expect find(tables, list) == [
+    "The list can't separate the amounts for sea (plan B), floor band 2 (plan B). Another split would fit too.",
+    "The amount for sea (plan B) may be a floor premium, since every apartment on its floors has it.",
+  ]
+}
+
+test "an own amount that rests on one price is pointed out" {
+  expect doubts_by_plan(twice(["1,B,,700", "2,B,,750"]) + ["3,B,,790"])
+    == ["An amount rests on one price alone, so a typing error would go unseen in: 25."]
+}
+
+test "a premium may be a floor premium if it fills whole floors of a plan with its own bands" {
+  plan_b = twice(["1,B,,700", "2,B,,750"])
+  expect doubts_by_plan(plan_b + twice(["3,B,deck,790"]))
+    == ["The amount for deck may be a floor premium, since every apartment on its floors has it."]
+
+  // A shows what the view is worth.
+  expect doubts_by_plan(plan_b + twice(["3,B,sea,780"])) == []
+}
+
+test "a misspelling costs the same by the amounts that the plan really gets" {
+  plan_b = twice(twice(["1,B,,700", "1,B,sea,760", "2,B,,710", "2,B,sea,770"]))
+  expect doubts_by_plan(plan_b + twice(["1,b,sea,760"]))
+    == ["The plan \"b\" may be a typing error for \"B\", which costs the same."]
+  expect doubts_by_plan(plan_b + twice(["1,b,sea,730"])) == []
+  expect doubts_by_plan(plan_b + twice(["1,B,seaa,760"]))
+    == ["The feature \"seaa\" may be a typing error for \"sea\", which costs the same."]
+  expect doubts_by_plan(plan_b + twice(["1,B,seaa,730"])) == []
 }
