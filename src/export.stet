@@ -4,11 +4,11 @@ part proofs/export
 import csv
 import system
 import ./apartments { Apartment, PriceList, have_no_semicolon }
-import ./bands { Bands }
 import ./money { Money, cents_in, plain }
 import ./pricing { Pricing }
 import ./sales_system { Saved, amount, cell, rows_in }
-import ./tables { FeaturePremium, Tables, has_plain_names }
+import ./tables { FeaturePremium, Tables, Users, has_plain_names }
+import ./bands { Bands }
 
 pub data File { name: Text, contents: Text }
 
@@ -17,10 +17,11 @@ pub fn files(list: PriceList, pricing: Pricing, report: Str) -> List<File> {
   claim sales_system.load(result).is_right_for(list)
 
   tables = pricing.tables
+  has_plans = pricing.exceptions_if_shared is not none
   written: List<File> = [
     File { name: "base_prices.csv", contents: bases_csv(tables.bases) },
-    File { name: "floor_bands.csv", contents: bands_csv(tables.bands) },
-    File { name: "feature_premiums.csv", contents: extras_csv(tables.extras) },
+    File { name: "floor_bands.csv", contents: bands_csv(tables, has_plans) },
+    File { name: "feature_premiums.csv", contents: extras_csv(tables, has_plans) },
     File { name: "overrides.csv", contents: overrides_csv(pricing.overrides, list) },
     File { name: "report.txt", contents: report },
   ]
@@ -35,18 +36,26 @@ fn bases_csv(bases: Map<Text, Money>) -> Text {
   csv_text(["plan", "base_price"], bases.map((plan, base) => cells([plan, plain(base)])))
 }
 
-fn bands_csv(bands: Bands) -> Text {
-  claim shows_bands(rows_in(result), bands)
+fn bands_csv(tables: Tables, has_plans: Bool) -> Text {
+  rows = tables.band_sets().flat_map(set => set.bands.list.map(band => {
+    cells(["{band.from}", "{band.to}", plain(band.premium), set.users.plan_cell()])
+  }))
 
-  rows = bands.list.map(band => cells(["{band.from}", "{band.to}", plain(band.premium)]))
-  csv_text(["from_floor", "to_floor", "premium"], rows)
+  csv_by_plan(["from_floor", "to_floor", "premium", "plan"], rows, has_plans)
 }
 
-fn extras_csv(extras: [FeaturePremium]) -> Text {
-  claim shows_extras(rows_in(result), extras)
+fn extras_csv(tables: Tables, has_plans: Bool) -> Text {
+  rows = tables.premium_rows().map(row => {
+    cells([row.extra.features.join("; "), plain(row.premium), row.users.plan_cell()])
+  })
 
-  rows = extras.map(extra => cells([extra.features.join("; "), plain(extra.premium)]))
-  csv_text(["features", "premium"], rows)
+  csv_by_plan(["features", "premium", "plan"], rows, has_plans)
+}
+
+// The last column is the plan's, which is only saved by plan.
+fn csv_by_plan(header: [Text], rows: [List<Text>], has_plans: Bool) -> Text {
+  width = if has_plans { header.size } else { header.size - 1 }
+  csv_text(header[..width], rows.map(row => cells(row[..width])))
 }
 
 fn overrides_csv(overrides: Map<Text, Money>, list: PriceList) -> Text {
@@ -62,7 +71,7 @@ fn overrides_csv(overrides: Map<Text, Money>, list: PriceList) -> Text {
 fn cells(take row: List<Text>) -> List<Text> { row }
 
 fn csv_text(take header: List<Text>, take rows: List<List<Text>>) -> Text {
-  proved require 0 < header.size <= 3, every row in rows { row.size == header.size }
+  proved require 0 < header.size <= 4, every row in rows { row.size == header.size }
   claim csv.is_table(result, ',', system.no_limit)
   claim rows_in(result).size == (old rows).size
   claim every i, row in old rows {

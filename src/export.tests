@@ -19,3 +19,38 @@ test "saves cents, discounts, basements and awkward names exactly" {
     ("report.txt", "a report"),
   ]
 }
+
+test "by plan, own amounts follow the shared ones, in the order of the base prices" {
+  var text = "unit,floor,plan,features,price\n"
+  plans = [("C", 900, 1, 7), ("\"B, big\"", 700, 2, 0), ("D", 500, 3, 9), ("E", 600, 3, 9)]
+  for (plan, base, rise, deck) in plans {
+    for again in 0..3 {
+      for floor in 0..2 {
+        price = base + rise * floor
+        text.add("{base}-{floor}-{again}a,{floor},{plan},,{price}\n")
+        text.add("{base}-{floor}-{again}b,{floor},{plan},deck;pool,{price + deck}\n")
+        text.add("{base}-{floor}-{again}c,{floor},{plan},sea,{price + 30}\n")
+      }
+    }
+  }
+
+  list = sheet.parse(text).list
+  saved = files(list, infer.recast(list, is_by_plan: true), "").map(file => file.contents)
+  expect saved[1].trim_end() == """
+    from_floor,to_floor,premium,plan
+    0,0,0,
+    1,1,3,
+    0,0,0,"B, big"
+    1,1,2,"B, big"
+    0,0,0,C
+    1,1,1,C
+    """
+
+  expect saved[2].trim_end() == """
+    features,premium,plan
+    deck; pool,9,
+    deck; pool,0,"B, big"
+    deck; pool,7,C
+    sea,30,
+    """
+}

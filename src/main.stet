@@ -1,4 +1,4 @@
-// premiums LIST [--out FOLDER] [--replace] [--feature COLUMN]...
+// premiums LIST [--out FOLDER] [--replace] [--by-plan] [--feature COLUMN]...
 import cli
 import io
 import system
@@ -24,6 +24,7 @@ data Options {
   list: cli.File,        // a CSV file with the columns unit, floor, plan and price
   out: cli.File?,        // write the tables, overrides and report to this folder
   replace: Bool,         // replace the results that are in that folder
+  by_plan: Bool,         // let a plan have its own floor bands and feature premiums
   features: List<Text>,  // read this column as a feature too
 } where out is not none or not replace, "--replace needs --out"
 
@@ -50,7 +51,7 @@ fn main() -> u8 {
     return bad_list
   }
 
-  pricing = infer.recast(parsed.list)
+  pricing = infer.recast(parsed.list, options.by_plan)
   account = report.write(parsed, pricing)
   if options.out is some(folder) {
     files = export.files(parsed.list, pricing, account)

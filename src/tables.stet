@@ -103,6 +103,10 @@ pub fn Users.label(self, name: Str) -> Text {
   if self is :only(plan) { "{name} (plan {plan})" } else { name }
 }
 
+pub fn Users.plan_cell(self) -> Text {
+  if self is :only(plan) { plan } else { "" }
+}
+
 pub data BandSet { bands: Bands, users: Users }
 
 // The shared bands, and then each plan's own.
