@@ -37,7 +37,7 @@ fn comparisons(model: Model) -> List<Equation> {
   by_stack = by_floor.sorted_by(i => (model.apartments[i].plan, model.apartments[i].features))
   pairs(prices, by_floor, floor_neighbors)
     + pairs(prices, by_stack, stack_neighbors)
-    + same_band_pairs(model, prices, by_floor)
+    + model.next_floor_equations()
     + prices
     + model.same_band_equations()
     + model.no_premium_equations()
@@ -53,18 +53,6 @@ fn pairs(prices: [Equation], order: [Int], neighbors: Int) -> List<Equation> {
   }
 
   found
-}
-
-// A plan with its own bands may have just one apartment on each floor, so that every pair differs
-// in an amount that no other plan has. But most are in the same band as the next one up, so these
-// vote on the shared premiums as if they were.
-fn same_band_pairs(model: Model, prices: [Equation], by_floor: [Int]) -> List<Equation> {
-  by_floor
-    .filter(i => model.has_own_bands(model.apartments[i].plan))
-    .group_by(i => model.apartments[i].plan)
-    .values()
-    .flat_map(stack => pairs(prices, stack, 1))
-    .map(pair => model.without_own_amounts(pair))
 }
 
 fn vote(voter: Equation, fingerprint: Vector, values: Vector) -> Vote {

@@ -161,13 +161,21 @@ pub fn Model.shared_premium_equations(self) -> List<Equation> {
   List.filled_by(@own_premiums.size, at => Equation { plus: [@own_premium_unknown(at)] })
 }
 
-pub fn Model.without_own_amounts(self, equation: Equation) -> Equation {
-  first_own = @own_premium_unknown(0)
-  Equation {
-    plus: equation.plus.filter(unknown => unknown < first_own),
-    minus: equation.minus.filter(unknown => unknown < first_own),
-    target: equation.target,
+// A plan with its own bands may have just one apartment on each floor, so that any two differ in an
+// amount that no other plan has. But most are in the same band as the next one up. So for each of
+// them: the two differ by the shared premiums alone.
+pub fn Model.next_floor_equations(self) -> List<Equation> {
+  var equations = List<Equation>(), below = Map<Text, Equation>()
+  if @own_floors.is_empty() { return equations }
+  for index, price in @price_equations() {
+    plan = @apartments[index].plan
+    if not @has_own_bands(plan) { continue }
+    shared = Equation { ..price, plus: price.plus.filter(each => each < @own_premium_unknown(0)) }
+    if below.get(plan) is some(lower) { equations.push(shared.less(lower)) }
+    below[plan] = shared
   }
+
+  equations
 }
 
 // An amount beyond twice the top price is either absurd or a fraction in disguise.

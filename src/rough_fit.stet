@@ -8,6 +8,7 @@ const sweeps = 400
 
 pub fn estimate(model: Model) -> Vector {
   equations = model.price_equations()
+    + model.next_floor_equations()
     + model.same_band_equations()
     + model.no_premium_equations()
     + model.shared_premium_equations()
