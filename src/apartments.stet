@@ -1,9 +1,12 @@
 // The price list, once it has been read.
 import ./money { Price }
 
+// In the saved files, a blank plan marks an amount that's shared.
+pub type Plan = Text where not it.is_empty()
+
 pub data Apartment {
   floor: Int,
-  plan: Text,
+  plan: Plan,
   features: List<Text> = [],
   price: Price,  // If the apartment is sold, this is its contract price.
   is_sold: Bool = false,

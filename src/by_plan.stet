@@ -30,6 +30,8 @@ data Tower {
 
 // `shared` has the tables that the list gets when every amount is shared.
 pub fn simplest(model: Model, shared: Tables) -> Tables {
+  claim model.is_served_by(result)
+
   tower = Tower {
     model,
     plans: model.plans_by_precedence(),
@@ -63,6 +65,8 @@ fn improve(model: Model, take values: Vector, edit rng: random.Rng) -> Found {
 
 // Searches from these tables, and from fresh estimates in which the same plans have own bands.
 fn Tower.explore(self, tables: Tables, edit rng: random.Rng) -> Found {
+  claim @model.is_served_by(result.tables)
+
   model = @model_of(tables)
   starts = [model.values(tables), compare.estimate(model, edit rng), rough_fit.estimate(model)]
   results = starts.map(values => improve(model, values, edit rng))

@@ -7,26 +7,34 @@ import ./apartments { Apartment, PriceList, have_no_semicolon }
 import ./money { Money, cents_in, plain }
 import ./pricing { Pricing }
 import ./sales_system { Saved, amount, cell, rows_in }
-import ./tables { FeaturePremium, Tables, Users, has_plain_names }
-import ./bands { Bands }
+import ./tables { FeaturePremium, Tables, are_disjoint, has_plain_names }
+import ./bands { Band, Bands }
 
 pub data File { name: Text, contents: Text }
 
 pub fn files(list: PriceList, pricing: Pricing, report: Str) -> List<File> {
   proved require pricing.matches(list), has_plain_names(pricing.tables.extras)
+  proved require are_disjoint(pricing.tables.extras)
+  proved require every _, apartment in list {
+    apartment.is_sold or pricing.tables.covers(apartment)
+  }
+
+  proved require pricing.exceptions_if_shared is not none or pricing.tables.is_all_shared()
   claim sales_system.load(result).is_right_for(list)
 
   tables = pricing.tables
   has_plans = pricing.exceptions_if_shared is not none
+  bands = band_rows(tables)
+  extras = extra_rows(tables.extras)
   written: List<File> = [
     File { name: "base_prices.csv", contents: bases_csv(tables.bases) },
-    File { name: "floor_bands.csv", contents: bands_csv(tables, has_plans) },
-    File { name: "feature_premiums.csv", contents: extras_csv(tables, has_plans) },
+    File { name: "floor_bands.csv", contents: bands_csv(bands, has_plans) },
+    File { name: "feature_premiums.csv", contents: extras_csv(extras, tables.extras, has_plans) },
     File { name: "overrides.csv", contents: overrides_csv(pricing.overrides, list) },
     File { name: "report.txt", contents: report },
   ]
 
-  proof faithful_files_are_right(sales_system.load(written), pricing, list)
+  proof faithful_files_are_right(sales_system.load(written), pricing, bands, extras, list)
   written
 }
 
@@ -36,17 +44,70 @@ fn bases_csv(bases: Map<Text, Money>) -> Text {
   csv_text(["plan", "base_price"], bases.map((plan, base) => cells([plan, plain(base)])))
 }
 
-fn bands_csv(tables: Tables, has_plans: Bool) -> Text {
-  rows = tables.band_sets().flat_map(set => set.bands.list.map(band => {
-    cells(["{band.from}", "{band.to}", plain(band.premium), set.users.plan_cell()])
-  }))
+// The plan is blank in a shared row.
+data BandRow { band: Band, plan: Text }
+data ExtraRow { group: Int, premium: Money, plan: Text }
+
+fn band_rows(tables: Tables) -> List<BandRow> {
+  claim lists_bands(result, tables)
+
+  var rows = tables.bands.list.map(band => BandRow { band, plan: "" })
+  for plan, bands in tables.own_bands {
+    invariant are_in_order(rows) and every row in rows { not _rest.has(row.plan) }
+
+    rows.append(bands.list.map(band => BandRow { band, plan }))
+  }
+
+  rows
+}
+
+fn extra_rows(extras: [FeaturePremium]) -> List<ExtraRow> {
+  claim lists_extras(result, extras)
+  claim every apartment: Apartment {
+    result.sum(row => row.charge(extras, apartment)) == tables.cents_for_features(extras, apartment)
+  }
+
+  var rows = List<ExtraRow>()
+  for group, extra in extras {
+    invariant every apartment: Apartment {
+      rows.sum(row => row.charge(extras, apartment))
+        == tables.cents_for_features(extras[..group], apartment)
+    }
+
+    rows.push(ExtraRow { group, premium: extra.premium, plan: "" })
+    for plan, premium in extra.own {
+      // The group has been charged to every plan but those whose own rows are still to come.
+      invariant every apartment: Apartment {
+        rows.sum(row => row.charge(extras, apartment)) == tables.cents_for_features(
+          extras[..if _rest.has(apartment.plan) { group } else { group + 1 }],
+          apartment,
+        )
+      }
+
+      rows.push(ExtraRow { group, premium, plan })
+    }
+  }
+
+  rows
+}
+
+fn bands_csv(bands: [BandRow], has_plans: Bool) -> Text {
+  proved require has_plans or every row in bands { row.plan.is_empty() }
+  claim shows_bands(rows_in(result), bands)
+
+  rows = bands.map(row => {
+    cells(["{row.band.from}", "{row.band.to}", plain(row.band.premium), row.plan])
+  })
 
   csv_by_plan(["from_floor", "to_floor", "premium", "plan"], rows, has_plans)
 }
 
-fn extras_csv(tables: Tables, has_plans: Bool) -> Text {
-  rows = tables.premium_rows().map(row => {
-    cells([row.extra.features.join("; "), plain(row.premium), row.users.plan_cell()])
+fn extras_csv(premiums: [ExtraRow], extras: [FeaturePremium], has_plans: Bool) -> Text {
+  proved require has_plans or every row in premiums { row.plan.is_empty() }
+  claim shows_extras(rows_in(result), premiums, extras)
+
+  rows = premiums.map(row => {
+    cells([extras[row.group].features.join("; "), plain(row.premium), row.plan])
   })
 
   csv_by_plan(["features", "premium", "plan"], rows, has_plans)
@@ -54,6 +115,13 @@ fn extras_csv(tables: Tables, has_plans: Bool) -> Text {
 
 // The last column is the plan's, which is only saved by plan.
 fn csv_by_plan(header: [Text], rows: [List<Text>], has_plans: Bool) -> Text {
+  proved require 1 < header.size <= 4, every row in rows { row.size == header.size }
+  proved require has_plans or every row in rows { row[header.size - 1].is_empty() }
+  claim rows_in(result).size == rows.size
+  claim every i, row in rows {
+    every j, text in row { cell(rows_in(result)[i], j) == text }
+  }
+
   width = if has_plans { header.size } else { header.size - 1 }
   csv_text(header[..width], rows.map(row => cells(row[..width])))
 }
@@ -74,6 +142,7 @@ fn csv_text(take header: List<Text>, take rows: List<List<Text>>) -> Text {
   proved require 0 < header.size <= 4, every row in rows { row.size == header.size }
   claim csv.is_table(result, ',', system.no_limit)
   claim rows_in(result).size == (old rows).size
+  claim every row in rows_in(result) { row.size == (old header).size }
   claim every i, row in old rows {
     every j, text in row { cell(rows_in(result)[i], j) == text }
   }

@@ -35,7 +35,13 @@ pub fn recast(list: PriceList, is_by_plan: Bool = false) -> Pricing {
     tables.has_plain_names(result.tables.extras)
   }
 
-  claim identical(result.tables, choose_tables(apartments.for_sale(list), is_by_plan).0)
+  claim tables.are_disjoint(result.tables.extras)
+  claim (result.exceptions_if_shared is not none) == is_by_plan
+  claim is_by_plan or result.tables.is_all_shared()
+  claim identical(
+    (result.tables, result.exceptions_if_shared),
+    choose_tables(apartments.for_sale(list), is_by_plan),
+  )
 
   (chosen, exceptions_if_shared) = choose_tables(apartments.for_sale(list), is_by_plan)
   Pricing { ..pricing.with_overrides(chosen, list), exceptions_if_shared }
@@ -53,14 +59,41 @@ pub proof fn sold_apartments_have_no_influence(a: PriceList, b: PriceList, is_by
   }
 }
 
+// Going by plan either leaves fewer exceptions, or changes no amount.
+pub proof fn by_plan_is_better_or_the_same(list: PriceList) {
+  spec for_sale = list.values().filter(each => not each.is_sold)
+  claim if recast(list, false) returns shared {
+    if recast(list, true) returns own {
+      own.exceptions_if_shared == shared.tables.miss_count(for_sale)
+        and (own.tables.miss_count(for_sale) < shared.tables.miss_count(for_sale)
+          or identical(own.tables, shared.tables))
+    }
+  }
+}
+
 // Returns the tables and, by plan, the number of exceptions that shared amounts alone would leave.
 fn choose_tables(for_sale: [Apartment], is_by_plan: Bool) -> (Tables, Int?) {
+  claim features.is_grouping(for_sale, result.0.extras.map(extra => extra.features))
+  claim every apartment in for_sale { result.0.covers(apartment) }
+  claim (result.1 is not none) == is_by_plan
+  claim is_by_plan or result.0.is_all_shared()
+
   shared = find_tables(for_sale)
-  if not is_by_plan { return (shared, none) }
+  if is_by_plan {
+    (better_by_plan(for_sale, shared), shared.misses(for_sale))
+  } else {
+    (shared, none)
+  }
+}
+
+fn better_by_plan(for_sale: [Apartment], shared: Tables) -> Tables {
+  spec is_complete = features.is_grouping(for_sale, result.extras.map(extra => extra.features))
+    and every apartment in for_sale { result.covers(apartment) }
+  claim identical(result, shared)
+    or (is_complete and result.miss_count(for_sale) < shared.miss_count(for_sale))
 
   own = by_plan.simplest(Model.new(for_sale), shared)
-  exceptions = shared.misses(for_sale)
-  (if own.misses(for_sale) < exceptions { own } else { shared }, exceptions)
+  if own.misses(for_sale) < shared.misses(for_sale) { own } else { shared }
 }
 
 // The search can end at tables that aren't the simplest, so it's run from several estimates.
@@ -70,6 +103,7 @@ const attempts = 6
 fn find_tables(for_sale: [Apartment]) -> Tables {
   claim features.is_grouping(for_sale, result.extras.map(extra => extra.features))
   claim every apartment in for_sale { result.covers(apartment) }
+  claim result.is_all_shared()
 
   model = Model.new(for_sale)
   search = Search.new(model)

@@ -171,7 +171,7 @@ test "by plan too, the search counts the costs that NOTES.md gives" (
   list = list_of(
     ["0,P0,,5"] + rows.map(((floor, plan, view, price)) => "{floor},P{plan},v{view},{price}")
   )
-  with_own_bands = rows.filter(row => has_own_bands[row.1]).map(row => "P{row.1}")
+  with_own_bands = rows.filter(row => has_own_bands[row.1]).map(row => apartments.Plan("P{row.1}"))
   model = Model.new(apartments.for_sale(list)).by_plan(Set.of(with_own_bands).keys())
   values = List.filled_by(model.unknowns(), unknown => modular.of(amounts[unknown]))
   expect Search.new(model).cost(values) == complexity(model.tables(values), list)

@@ -2,7 +2,7 @@
 // each feature group's premium. The lowest floor has no unknown, since its premium is 0 by
 // definition. By plan, there's also an unknown for how much more than the shared premium a plan
 // charges for a group, and the plans with their own bands have their own unknowns for the floors.
-import ./apartments { Apartment }
+import ./apartments { Apartment, Plan }
 import ./bands { Bands }
 import ./features
 import ./linear { Equation }
@@ -15,6 +15,8 @@ data Floors { list: List<Int>, first_unknown: Int }
 
 // The apartments have to be in order of floor.
 fn Floors.new(apartments: [Apartment], first_unknown: Int) -> Floors {
+  claim every apartment in apartments { result.list.has(apartment.floor) }
+
   Floors { list: Set.of(apartments.map(each => each.floor)).keys(), first_unknown }
 }
 
@@ -50,19 +52,23 @@ fn Floors.amounts(self, bands: Bands) -> List<Money> {
 
 pub type Model {
   pub readonly apartments: List<Apartment>,
-  plans: List<Text>,
+  plans: List<Plan>,
   floors: Floors,
   pub readonly groups: List<List<Text>>,
   // Amounts count in whole currency units if every price does, so that none is given cents.
   cents_per_unit: Int,
   // The position of each plan and group that could have an own premium, in order of precedence.
   own_premiums: Map<(Text, Int), Int> = Map(),
-  own_floors: Map<Text, Floors> = Map(),
+  own_floors: Map<Plan, Floors> = Map(),
 }
 
 pub fn Model.new(for_sale: [Apartment]) -> Model {
   claim features.is_grouping(for_sale, result.groups)
-  claim every apartment in for_sale { result.covers(apartment) }
+  claim every apartment in for_sale {
+    result.covers(apartment) and result.apartments.has(apartment)
+  }
+
+  claim result.is_all_shared()
 
   // Sorting keeps the order of the spreadsheet's rows from deciding any tie.
   sorted = for_sale.sorted_by(each => (each.floor, each.plan, each.features, each.price))
@@ -77,7 +83,12 @@ pub fn Model.new(for_sale: [Apartment]) -> Model {
 }
 
 // The same list, where any plan may have its own premiums, and these plans have their own bands.
-pub fn Model.by_plan(self, with_own_bands: [Text]) -> Model {
+pub fn Model.by_plan(self, with_own_bands: [Plan]) -> Model {
+  claim result.groups == @groups
+  claim every apartment in @apartments {
+    if @covers(apartment) { result.covers(apartment) }
+  }
+
   sharing = @apartments.filter(each => not with_own_bands.has(each.plan))
   var model = Model {
     ..self,
@@ -95,7 +106,13 @@ pub fn Model.by_plan(self, with_own_bands: [Text]) -> Model {
     }
   }
 
-  for plan in with_own_bands.sorted() {
+  plans = with_own_bands.sorted()
+  for done, plan in plans {
+    invariant every other in plans[..done] { model.own_floors.has(other) }
+    invariant every each in @apartments {
+      if model.own_floors.get(each.plan) is some(its) { its.list.has(each.floor) }
+    }
+
     floors = Floors.new(@apartments.filter(each => each.plan == plan), model.unknowns())
     model.own_floors[plan] = floors
   }
@@ -110,6 +127,10 @@ pub fn Model.plans_by_precedence(self) -> List<List<Apartment>> {
 
 pub spec fn Model.covers(self, apartment: Apartment) -> Bool {
   @plans.has(apartment.plan) and @floors_for(apartment.plan).list.has(apartment.floor)
+}
+
+pub spec fn Model.is_all_shared(self) -> Bool {
+  @own_premiums.is_empty() and @own_floors.is_empty()
 }
 
 pub fn Model.unknowns(self) -> Size {
@@ -188,16 +209,33 @@ pub fn Model.without_absurd_amounts(self, values: [Residue]) -> List<Residue> {
   values.map(value => if modular.to_int(value).abs() <= largest { value } else { 0 })
 }
 
+// The tables have this model's groups, and the plans and floors of its apartments.
+pub spec fn Model.is_served_by(self, tables: Tables) -> Bool {
+  tables.extras.map(extra => extra.features) == @groups and every apartment in @apartments {
+    if @covers(apartment) { tables.covers(apartment) }
+  }
+}
+
 pub fn Model.tables(self, values: [Residue]) -> Tables {
   claim result.extras.map(extra => extra.features) == @groups
   claim every apartment: Apartment {
     if @covers(apartment) { result.covers(apartment) }
   }
 
+  claim if @is_all_shared() { result.is_all_shared() }
+
   amounts = values.map(value => Money.units(modular.to_int(value) * @cents_per_unit))
-  var bases = Map<Text, Money>(), own_bands = Map<Text, Bands>()
+  var bases = Map<Text, Money>(), own_bands = Map<Plan, Bands>()
   for index, plan in @plans { bases[plan] = amounts[index] }
-  for plan, floors in @own_floors { own_bands[plan] = floors.bands(amounts) }
+  for plan, floors in @own_floors {
+    invariant every other, _ in own_bands { @own_floors.has(other) }
+    invariant every other, its in @own_floors {
+      _rest.has(other)
+        or (own_bands.get(other) is some(bands) and every floor in its.list { bands.covers(floor) })
+    }
+
+    own_bands[plan] = floors.bands(amounts)
+  }
 
   extras = List.filled_by(@groups.size, index => FeaturePremium {
     features: @groups[index],
@@ -208,8 +246,10 @@ pub fn Model.tables(self, values: [Residue]) -> Tables {
   Tables { bases, bands: @floors.bands(amounts), own_bands, extras }
 }
 
-fn Model.own_amounts(self, group_index: Int, amounts: [Money]) -> Map<Text, Money> {
-  var own = Map<Text, Money>()
+fn Model.own_amounts(self, group_index: Int, amounts: [Money]) -> Map<Plan, Money> {
+  claim if @own_premiums.is_empty() { result.is_empty() }
+
+  var own = Map<Plan, Money>()
   for plan in @plans {
     position = @own_premiums.get((plan, group_index)) else continue
     difference = amounts[@own_premium_unknown(position)]

@@ -1,5 +1,5 @@
 // The sales system's tables, and how it builds a price from them.
-import ./apartments { Apartment, have_no_semicolon }
+import ./apartments { Apartment, Plan, have_no_semicolon }
 import ./bands { Bands }
 import ./money { Money }
 
@@ -7,13 +7,13 @@ import ./money { Money }
 pub data FeaturePremium {
   features: List<Text>,
   premium: Money,
-  own: Map<Text, Money> = Map(),  // These plans pay their own premium in place of the shared one.
+  own: Map<Plan, Money> = Map(),  // These plans pay their own premium in place of the shared one.
 }
 
 pub data Tables {
   bases: Map<Text, Money>,
   bands: Bands,
-  own_bands: Map<Text, Bands> = Map(),  // These plans use none of the shared bands.
+  own_bands: Map<Plan, Bands> = Map(),  // These plans use none of the shared bands.
   extras: List<FeaturePremium>,
 }
 
@@ -30,6 +30,19 @@ pub spec fn has_plain_names(extras: [FeaturePremium]) -> Bool {
   every extra in extras {
     extra.features.size > 0 and have_no_semicolon(extra.features)
   }
+}
+
+// No feature is in two groups.
+pub spec fn are_disjoint(extras: [FeaturePremium]) -> Bool {
+  every i, a in extras {
+    every j, b in extras {
+      i == j or every name in a.features { not b.features.has(name) }
+    }
+  }
+}
+
+pub spec fn Tables.is_all_shared(self) -> Bool {
+  @own_bands.is_empty() and every extra in @extras { extra.own.is_empty() }
 }
 
 // Each row is charged once, to an apartment that has all of its features.
@@ -72,8 +85,12 @@ pub fn Tables.price(self, apartment: Apartment) -> Money? {
   base + floor_premium + @extras.sum(extra => extra.charge_for(apartment))
 }
 
+pub spec fn Tables.miss_count(self, apartments: [Apartment]) -> Int {
+  apartments.count(each => not @adds_up(each))
+}
+
 pub fn Tables.misses(self, apartments: [Apartment]) -> Int {
-  claim result == apartments.count(each => not @adds_up(each))
+  claim result == @miss_count(apartments)
 
   apartments.count(each => @price(each) != each.price)
 }
@@ -89,7 +106,7 @@ fn FeaturePremium.charge_for(self, apartment: Apartment) -> Money {
 pub fn FeaturePremium.name(self) -> Text { @features.join(" + ") }
 
 // The plans that an amount is for.
-pub type Users = all_but(Set<Text>) | only(Text)
+pub type Users = all_but(Set<Plan>) | only(Plan)
 
 pub fn Users.has(self, plan: Str) -> Bool {
   match self {
@@ -101,10 +118,6 @@ pub fn Users.has(self, plan: Str) -> Bool {
 // Names an amount as the report does, as in "sea (plan B)".
 pub fn Users.label(self, name: Str) -> Text {
   if self is :only(plan) { "{name} (plan {plan})" } else { name }
-}
-
-pub fn Users.plan_cell(self) -> Text {
-  if self is :only(plan) { plan } else { "" }
 }
 
 pub data BandSet { bands: Bands, users: Users }
