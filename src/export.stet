@@ -4,11 +4,11 @@ part proofs/export
 import csv
 import system
 import ./apartments { Apartment, PriceList, have_no_semicolon }
+import ./bands { Band, Bands }
 import ./money { Money, cents_in, plain }
 import ./pricing { Pricing }
 import ./sales_system { Saved, amount, cell, rows_in }
 import ./tables { FeaturePremium, Tables, are_disjoint, has_plain_names }
-import ./bands { Band, Bands }
 
 pub data File { name: Text, contents: Text }
 

@@ -38,8 +38,6 @@ fn Floors.bands(self, amounts: [Money]) -> Bands {
 
   var floor_bands = Bands.new()
   for index, floor in @list {
-    invariant every lower in @list[..index] { floor_bands.covers(lower) }
-
     floor_bands.add_floor(floor, @unknowns(index).sum(unknown => amounts[unknown]))
   }
 

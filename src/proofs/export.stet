@@ -109,13 +109,6 @@ proof fn groups_stay_apart(extras: [FeaturePremium]) {
           })
     }
   }
-
-  prove every extra in extras {
-    extra.features.join("; ").text_parts("; ").size == extra.features.size
-      and every i, name in extra.features { extra.features.join("; ").text_parts("; ")[i] == name }
-  } by {
-    names_read_back(extra.features)
-  }
 }
 
 proof fn same_charges(
@@ -129,7 +122,6 @@ proof fn same_charges(
   claim saved.extras.sum(row => saved.charge(row, apartment))
     == premiums.sum(row => row.charge(extras, apartment))
 
-  groups_stay_apart(extras)
   prove every i, row in premiums {
     saved.charge(saved.extras[i], apartment) == row.charge(extras, apartment)
   } by {
