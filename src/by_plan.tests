@@ -1,4 +1,7 @@
+import ./apartments
 import ./infer
+import ./report
+import ./sheet
 import ./towers { Shape, list_of, summary }
 
 // The tables by plan, and then the units that have overrides.
@@ -77,4 +80,38 @@ test "a view, bands or a rise on every floor that's priced by plan leaves no exc
   pricing = infer.recast(list, is_by_plan: true)
   expect pricing.overrides.keys().all(unit => list[unit].is_sold)
   expect pricing.exceptions_if_shared is some(count) and count > 10
+}
+
+test "any list is reproduced exactly and can be reported, and never has more exceptions" (
+  list: apartments.PriceList,
+) {
+  pricing = infer.recast(list, is_by_plan: true)
+  for unit, apartment in list { expect pricing.quote(unit, apartment) == apartment.price }
+  expect pricing.overrides.size <= infer.recast(list).overrides.size
+
+  parsed = sheet.Sheet { ..sheet.parse("unit,floor,plan,price\n1,1,A,5"), list }
+  expect report.write(parsed, pricing).lines()[1].starts_with("Without --by-plan: ")
+}
+
+test "plans at the furthest floors can have their own bands" {
+  low = Int.min_value()
+  high = Int.max_value()
+  expect found(times(3, [
+    "{low},A,,500",
+    "0,A,,510",
+    "1,A,,520",
+    "0,B,,700",
+    "1,B,,750",
+    "{high},B,,790",
+  ]))
+    == (
+      "A=500 B=700 | {low}..-1=0 0..0=10 1..1=20 (B 0..0=0 1..{high - 1}=50 {high}..{high}=90) |",
+      "",
+    )
+}
+
+test "a lone price with no premium can hand the shared one to its plan, at 0" {
+  // That counts 35, against 10 for a shared premium and 30 for the exception.
+  expect found(times(3, ["1,A,,500", "1,A,sea,530", "1,B,,700"]) + ["1,B,sea,700"])
+    == ("A=500 B=700 | 1..1=0 | sea=0 (A 30)", "")
 }
