@@ -1,7 +1,11 @@
 # Notes
 
 ## Open questions about the spec
-None.
+- With `--by-plan`, should a lone price with no premium stay an exception? Say that plan A pays
+  25,000 for a view, and the only other apartment with one, in plan B, pays nothing. A shared premium
+  of 0 with A's own counts 35, against 40 for a shared 25,000 and an exception. The ticket gives
+  those counts, but also says that one odd price stays an exception. The counts decide for now, and
+  the report says that an amount rests on that one price.
 
 ## Rules that always hold
 1. The tables and overrides give every apartment exactly its listed price.

@@ -8,6 +8,7 @@ errors are pointed out.
     tmp/main examples/tower.csv                    # prints the report
     tmp/main examples/tower.csv --out tmp/pricing  # saves the tables and the report too
     tmp/main examples/tower.csv --out tmp/pricing --replace
+    tmp/main examples/by_plan.csv --by-plan        # lets a plan have its own bands and premiums
 
 ## The price list
 Save the spreadsheet as CSV in UTF-8, with headings in the first row. Their case and order don't
@@ -61,29 +62,74 @@ the new files don't keep the old ones' permissions.
 The exit code is 1 if the list needs mending, 2 for a wrong command or a file that can't be read,
 and 3 if the results couldn't be saved or printed.
 
+## A plan's own bands and premiums
+A gallery may charge more for a view or for height on a bigger apartment. With `--by-plan`, a plan
+may have its own bands in place of all the shared ones, and its own premium for a feature in place
+of the shared one. In examples/by_plan.csv the largest plan has both:
+
+    $ tmp/main examples/by_plan.csv --by-plan --out tmp/by_plan
+    36 apartments: 36 priced by the tables, 0 exceptions, 0 sold at contract prices.
+    Without --by-plan: 10 exceptions.
+    ...
+    Floor bands
+      Floors  Premium       Fit
+      1 to 3        0  12 of 12
+      4 to 6  +12,000  12 of 12
+
+    Floor bands for plan 3B
+      Floors  Premium     Fit
+      1 to 2        0  4 of 4
+      3 to 4  +20,000  4 of 4
+      5 to 6  +45,000  4 of 4
+
+    Feature premiums
+      Feature             Premium       Fit
+      sea view            +25,000  12 of 12
+      sea view (plan 3B)  +63,000    6 of 6
+
+With the option, floor_bands.csv and feature_premiums.csv always have a last column, `plan`, which
+is blank on shared rows. Shared bands come first, and then each plan's. Own premiums follow their
+feature's shared row. Plans go in the order of the base prices.
+
+    from_floor,to_floor,premium,plan        features,premium,plan
+    1,3,0,                                  sea view,25000,
+    4,6,12000,                              sea view,63000,3B
+    1,2,0,3B
+    3,4,20000,3B
+    5,6,45000,3B
+
+A plan gets its own amounts only where that makes the tables simpler, as NOTES.md counts it. If that
+leaves no fewer exceptions, the amounts are the ones that the list gets without the option.
+
 ## How it finds the pattern
 Pairs of similar apartments vote on what their difference is worth (src/compare.stet), and a rough
 fit of all the prices gives a second opinion (src/rough_fit.stet). From those estimates it looks for
 the tables with the fewest exceptions, bands and premiums (src/simplify.stet). A list of 4,000
-apartments takes about 2 seconds, and one of 100,000 about 90.
+apartments takes under a second, and one of 100,000 about 15.
+
+With `--by-plan` it goes on from those tables, and tries different sets of plans with their own
+bands (src/by_plan.stet). For 2,000 apartments in 20 plans, that takes about a second with 4
+features, 7 seconds with 10, and 20 with 20.
 
 ## What's proved
-These hold for every list that's accepted, in each run that finishes.
+These hold for every list that's accepted, in each run that finishes, with `--by-plan` or without.
 
 **The saved files.** src/sales_system.stet describes how a sales system reads the CSV text and adds
 up a price, apart from the code that writes it. By that description:
 - The tables and overrides give every apartment exactly its listed price, to the cent.
-- No floor is in two bands.
+- For any one plan, no floor is in two bands and no feature is in two rows of the premiums.
 - Every sold apartment has an override at its contract price, with the reason `sold`. One that's for
   sale has an override only if the tables miss its price.
 
 This proof runs from the apartments as they were read to the text that's handed over to be saved.
-The files' headings, and putting that text on the disk, are only tested.
+The files' headings, the order of their rows, and putting that text on the disk, are only tested.
 
 **The tables.**
-- They have the plan and the floor of every apartment for sale.
-- Each feature of an apartment for sale is in one row of the premiums, and no other feature is. Two
-  share a row exactly when the same apartments for sale have them.
+- They have the plan of every apartment for sale, and its floor is in the bands that its plan gets.
+- Each feature of an apartment for sale is in one shared row of the premiums, and no other feature
+  is. Two share a row exactly when the same apartments for sale have them.
+- Without `--by-plan`, no plan has an amount of its own. With it, the tables either miss fewer
+  prices for sale than those without, or are the very same.
 - Two spreadsheets with the same headings, and the same rows for sale in the same order, get the
   same tables, whatever their sold rows hold. A bad sold row can still have a list refused.
 
@@ -106,10 +152,15 @@ puts there in between is lost.
 
 ## What's only tested
 - Where the proofs above stop. Two scripts rebuild every price from the saved files, with Python's
-  own CSV reader and arithmetic. One has 4,000 apartments. The other has 200 small lists with cents,
-  discounts and awkward names, and runs each again without its sold rows.
+  own CSV reader and arithmetic. One has 4,000 apartments. The other has 400 small lists with cents,
+  discounts and awkward names, half of them by plan, and runs each again without its sold rows. A
+  third compares the files for 2,000 apartments in 20 plans with the pattern that they came from.
 - That the pattern is the right one. The search isn't sure to find the simplest tables, so it's
   tested on towers that were generated from known ones, and its costs against those in NOTES.md.
+  By plan it can miss the pattern if there are 15 or more scattered features, and each plan has
+  just one apartment on a floor.
+- That every shared amount is used by some plan, which plan keeps it in a tie, and that each set of
+  bands starts at 0 and spans just the floors that use it.
 - That the order of the rows doesn't matter, and that whole prices give whole amounts.
 - The report, including which features it calls inseparable, which prices typing errors, which
   columns unused and which contract prices missing.
