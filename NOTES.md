@@ -1,11 +1,10 @@
 # Notes
 
 ## Open questions about the spec
-- With `--by-plan`, should a lone price with no premium stay an exception? Say that plan A pays
-  25,000 for a view, and the only other apartment with one, in plan B, pays nothing. A shared premium
-  of 0 with A's own counts 35, against 40 for a shared 25,000 and an exception. The ticket gives
-  those counts, but also says that one odd price stays an exception. The counts decide for now, and
-  the report says that an amount rests on that one price.
+- What should `--premium` do for a feature that always occurs together with another? They share one
+  premium (rule 5), and the ticket says that the feature's row has exactly the amount. So for now
+  the amount is for the whole row, and isn't added to the other's. The same amount for both is
+  fine, and two different amounts are a wrong command, since one row can't have both.
 
 ## Rules that always hold
 1. The tables and overrides give every apartment exactly its listed price.
@@ -23,6 +22,8 @@
    folder during a save, and the new files don't keep the old ones' permissions.
 8. A refused list saves nothing.
 9. `--by-plan` either leaves fewer exceptions, or changes no amount.
+10. A premium that's fixed by `--premium` is saved at exactly that amount, and every plan pays it.
+    A `--premium` that can't be used saves nothing.
 
 ## Other rules
 - The CSV files are what the sales system imports, so a name such as `=1+1` is saved as it is.
@@ -36,13 +37,19 @@
 - With `--by-plan`, a plan may have its own bands in place of all the shared ones, and its own
   premium for a feature in place of the shared one. Every shared amount is used by some plan.
 - An own premium counts 35, whatever its amount, and own bands count 35 plus their rises and drops.
+- The counts decide even for a lone price with no premium. Say that plan A pays 25,000 for a view,
+  and the only other apartment with one, in plan B, pays nothing. A shared premium of 0 with A's own
+  counts 35, against 40 for a shared 25,000 and an exception. The report points that price out.
 - If it's equally simple for one plan or another to keep a shared amount, the plan with more
   apartments for sale keeps it, and in a tie the first in the base prices. Between two sets of
   plans, the set with the foremost such plan keeps it. A plan gets nothing of its own if sharing is
   just as simple.
 - If the simplest tables by plan have no fewer exceptions than the list gets without the option,
   the tables that it gets without are used.
-- The same list always gives the same tables, in whatever order its rows are.
+- The other amounts are the simplest that it finds around the fixed premiums, by the same counts.
+  Whether a price is out of scale still goes by the listed prices. A base may go below zero to make
+  room for a fixed premium, and the report then says so.
+- The same list always gives the same tables, in whatever order its rows or its `--premium`s are.
 - If every price for sale is a whole amount, so is every base and premium.
 - Each set of bands runs from the lowest floor with something for sale that uses it, at 0, to the
   highest. A floor between them with no such apartment joins the band below.
@@ -84,4 +91,10 @@
   `view: sea` or `view: n`.
 - `--feature` can't name the status, sold or contract price column. Giving the same one twice is
   fine.
+- The feature in a `--premium` is read as one in the list is, so underscores and extra spaces don't
+  matter either. It's one feature's name, and not a row's, such as `corner + wrap`.
+- Only the first `--premium` that can't be used is named. A bad amount, or two amounts for one
+  feature, is refused before the list is read.
+- A fixed row of inseparable features has both notes, with `fixed` first. A fixed feature can still
+  be called a possible misspelling.
 - If two runs save to one folder at once, one of them may be refused.
