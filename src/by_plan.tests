@@ -1,12 +1,13 @@
 import ./apartments
+import ./fixed_premiums { Fixed }
 import ./infer
 import ./report
 import ./sheet
-import ./towers { Shape, list_of, summary }
+import ./towers { Shape, fix, list_of, summary }
 
 // The tables by plan, and then the units that have overrides.
-fn found(rows: [Text]) -> (Text, Text) {
-  pricing = infer.recast(list_of(rows), is_by_plan: true)
+fn found(rows: [Text], fixed: [Fixed] = []) -> (Text, Text) {
+  pricing = infer.recast(list_of(rows), is_by_plan: true, fixed: fixed)
   (summary(pricing.tables), pricing.overrides.keys().join(" "))
 }
 
@@ -114,4 +115,18 @@ test "a lone price with no premium can hand the shared one to its plan, at 0" {
   // That counts 35, against 10 for a shared premium and 30 for the exception.
   expect found(times(3, ["1,A,,500", "1,A,sea,530", "1,B,,700"]) + ["1,B,sea,700"])
     == ("A=500 B=700 | 1..1=0 | sea=0 (A 30)", "")
+}
+
+test "every plan pays a fixed premium, and may still have its own for another feature" {
+  rows = times(3, ["1,A,,500", "1,A,deck,550", "1,A,sea,530", "1,B,,700"])
+    + times(2, ["1,B,sea,760", "1,B,deck,771"])
+  expect found(rows) == ("A=500 B=700 | 1..1=0 | deck=50 (B 71) sea=30 (B 60)", "")
+  expect found(rows, [fix("deck", 50)]) == ("A=500 B=700 | 1..1=0 | deck=50 sea=30 (B 60)", "15 16")
+  expect found(rows, [fix("sea", 30)]) == ("A=500 B=700 | 1..1=0 | deck=50 (B 71) sea=30", "13 14")
+}
+
+test "the count without --by-plan goes by the fixed premium too" {
+  list = list_of(times(3, ["1,A,,500"]) + times(2, ["1,A,sea,530"]))
+  expect infer.recast(list, true).exceptions_if_shared == 0
+  expect infer.recast(list, true, [fix("sea", 25)]).exceptions_if_shared == 2
 }

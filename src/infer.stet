@@ -4,13 +4,14 @@ import ./apartments { Apartment, PriceList }
 import ./by_plan
 import ./compare
 import ./features
+import ./fixed_premiums { Fixed }
 import ./model { Model }
 import ./pricing { Pricing }
 import ./rough_fit
 import ./simplify { Search }
 import ./tables { Tables }
 
-pub fn recast(list: PriceList, is_by_plan: Bool = false) -> Pricing {
+pub fn recast(list: PriceList, is_by_plan: Bool = false, fixed: [Fixed] = []) -> Pricing {
   claim result.matches(list)
   claim every unit, apartment in list { result.quote(unit, apartment) == apartment.price }
   claim every unit, apartment in list {
@@ -40,10 +41,10 @@ pub fn recast(list: PriceList, is_by_plan: Bool = false) -> Pricing {
   claim is_by_plan or result.tables.is_all_shared()
   claim identical(
     (result.tables, result.exceptions_if_shared),
-    choose_tables(apartments.for_sale(list), is_by_plan),
+    choose_tables(apartments.for_sale(list), is_by_plan, fixed),
   )
 
-  (chosen, exceptions_if_shared) = choose_tables(apartments.for_sale(list), is_by_plan)
+  (chosen, exceptions_if_shared) = choose_tables(apartments.for_sale(list), is_by_plan, fixed)
   Pricing { ..pricing.with_overrides(chosen, list), exceptions_if_shared }
 }
 
@@ -72,45 +73,58 @@ pub proof fn by_plan_is_better_or_the_same(list: PriceList) {
 }
 
 // Returns the tables and, by plan, the number of exceptions that shared amounts alone would leave.
-fn choose_tables(for_sale: [Apartment], is_by_plan: Bool) -> (Tables, Int?) {
+fn choose_tables(for_sale: [Apartment], is_by_plan: Bool, fixed: [Fixed]) -> (Tables, Int?) {
   claim features.is_grouping(for_sale, result.0.extras.map(extra => extra.features))
   claim every apartment in for_sale { result.0.covers(apartment) }
   claim (result.1 is not none) == is_by_plan
   claim is_by_plan or result.0.is_all_shared()
 
-  shared = find_tables(for_sale)
+  shared = find_tables(for_sale, fixed)
   if is_by_plan {
-    (better_by_plan(for_sale, shared), shared.misses(for_sale))
+    (better_by_plan(for_sale, fixed, shared), shared.misses(for_sale))
   } else {
     (shared, none)
   }
 }
 
-fn better_by_plan(for_sale: [Apartment], shared: Tables) -> Tables {
+fn better_by_plan(for_sale: [Apartment], fixed: [Fixed], shared: Tables) -> Tables {
   spec is_complete = features.is_grouping(for_sale, result.extras.map(extra => extra.features))
     and every apartment in for_sale { result.covers(apartment) }
   claim identical(result, shared)
     or (is_complete and result.miss_count(for_sale) < shared.miss_count(for_sale))
 
-  own = by_plan.simplest(Model.new(for_sale), shared)
+  own = by_plan.simplest(Model.new(for_sale, fixed), shared)
   if own.misses(for_sale) < shared.misses(for_sale) { own } else { shared }
 }
 
-// The search can end at tables that aren't the simplest, so it's run from several estimates.
-// The last is a rough fit, which works where there are too few similar apartments to compare.
-const attempts = 6
-
-fn find_tables(for_sale: [Apartment]) -> Tables {
+fn find_tables(for_sale: [Apartment], fixed: [Fixed]) -> Tables {
   claim features.is_grouping(for_sale, result.extras.map(extra => extra.features))
   claim every apartment in for_sale { result.covers(apartment) }
   claim result.is_all_shared()
 
-  model = Model.new(for_sale)
+  // A fixed premium that many prices disagree with misleads the estimates. So the search also goes
+  // on from the tables that the list gets by itself.
+  var drafts = List<Tables>()
+  if not fixed.is_empty() { drafts.push(simplest(Model.new(for_sale), [])) }
+  simplest(Model.new(for_sale, fixed), drafts)
+}
+
+// The search can end at tables that aren't the simplest, so it's run from several estimates.
+// The last is a rough fit, which works where there are too few similar apartments to compare.
+const estimates = 6
+
+fn simplest(model: Model, drafts: [Tables]) -> Tables {
   search = Search.new(model)
-  results = List.filled_by(attempts, attempt => {
+  results = List.filled_by(estimates + drafts.size, attempt => {
     var rng = random.new(attempt)  // Fixed seeds give a list the same tables on every run.
-    is_last = attempt == attempts - 1
-    var values = if is_last { rough_fit.estimate(model) } else { compare.estimate(model, edit rng) }
+    var values = if attempt < estimates - 1 {
+      compare.estimate(model, edit rng)
+    } else if attempt < estimates {
+      rough_fit.estimate(model)
+    } else {
+      model.values(drafts[attempt - estimates])
+    }
+
     search.improve(edit values, edit rng)
     values
   })

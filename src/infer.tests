@@ -1,9 +1,10 @@
 import ./modular
-import ./towers { Shape, list_of, summary }
+import ./money { Money }
+import ./towers { Shape, fix, list_of, summary }
 
 // The tables, and then the units that have overrides.
-fn found(rows: [Text]) -> (Text, Text) {
-  pricing = recast(list_of(rows))
+fn found(rows: [Text], fixed: [Fixed] = []) -> (Text, Text) {
+  pricing = recast(list_of(rows), fixed: fixed)
   (summary(pricing.tables), pricing.overrides.keys().join(" "))
 }
 
@@ -237,4 +238,72 @@ test "that holds even if no plan has two apartments on a floor to compare" {
   tower = towers.build(shape, each(0..4))
   found = recast(tower.list, is_by_plan: true).tables
   expect complexity(found, tower.list) <= complexity(tower.tables, tower.list)
+}
+
+test "a fixed premium comes out of the base or the band that it can't be told from" {
+  expect found(["1,A,,500", "1,PH,pool,4000"], [fix("pool", 80)])
+    == ("A=500 PH=3920 | 1..1=0 | pool=80", "")
+  expect found(["1,A,,500", "2,A,sea,540", "2,A,sea,540"], [fix("sea", 25)])
+    == ("A=500 | 1..1=0 2..2=15 | sea=25", "")
+}
+
+test "a fixed premium stays, even if it fits no price" {
+  rows: List<Text> = ["1,A,,500", "1,A,,500", "1,A,,500", "1,A,sea,530", "1,A,sea,530"]
+  amount = each(-7, 0, 25)
+  expect found(rows, [fix("sea", amount)]) == ("A=500 | 1..1=0 | sea={amount}", "4 5")
+}
+
+test "the other aspects follow one that's fixed" {
+  expect found(["1,A,n,500", "1,A,e,510", "1,A,w,520.50"], [fix("e", 40)])
+    == ("A=470 | 1..1=0 | e=40 n=30 w=50.50", "")
+}
+
+test "fixing one of two inseparable features fixes the premium that they share" {
+  expect found(["1,A,,500", "1,B,corner;sea,730"], [fix(each("corner", "sea"), 30)])
+    == ("A=500 B=700 | 1..1=0 | corner+sea=30", "")
+}
+
+test "the other amounts make up for fixed premiums that are far beyond any price" {
+  most = each(-10_000_000_000_000, 10_000_000_000_000)
+  rows: List<Text> = ["1,A,e,500", "1,A,e,500", "1,A,w,520", "1,B,pool;w,900"]
+  expect found(rows, [fix("e", most), fix("pool", -most)])
+    == ("A={500 - most} B=880 | 1..1=0 | e={most} pool={-most} w={most + 20}", "")
+}
+
+test "a price is out of scale by what's listed, and not by what a fixed premium leaves of it" {
+  // All that's left of the last price is 10, but it isn't a slip, so it earns the deck a discount.
+  expect found(["1,A,,500", "1,A,,500", "1,A,sea,990", "1,A,deck;sea,500"], [fix("sea", 490)])
+    == ("A=500 | 1..1=0 | deck=-490 sea=490", "")
+}
+
+test "with a fixed premium too, the search counts the costs that NOTES.md gives" (
+  rows: List<(Few, Few, Few, SmallPrice)>,
+  amounts: [Amount; 24],
+  view: Few,
+  premium: Amount,
+) {
+  list = list_of(
+    ["0,P0,v{view},5"] + rows.map(((floor, plan, has, price)) => "{floor},P{plan},v{has},{price}")
+  )
+  model = Model.new(apartments.for_sale(list), [fix("v{view}", premium)]).by_plan([])
+  values = List.filled_by(model.unknowns(), unknown => modular.of(amounts[unknown]))
+
+  // The search leaves out the fixed premium, which counts the same in any tables.
+  fixed_cost = if premium > 0 { 10 } else if premium < 0 { 22 } else { 0 }
+  expect Search.new(model).cost(values) + fixed_cost == complexity(model.tables(values), list)
+}
+
+test "around a fixed premium, right or wrong, the tables are as simple as a list's own" {
+  set_time_limit(120s)
+  is_by_plan = each(false, true)
+  shapes = if is_by_plan { shapes_by_plan } else { hard_shapes }
+  tower = towers.build(shapes[each(0..shapes.size)], each(0..3))
+  var planted = copy tower.tables
+  edit first = planted.extras.first_where(_ => true) else return
+  first.premium += Money(each(0, 7000))
+  first.own.clear()
+
+  fixed = fix(first.features[0], first.premium.units / 100)
+  found = recast(tower.list, is_by_plan, [fixed]).tables
+  expect complexity(found, tower.list) <= complexity(planted, tower.list)
 }

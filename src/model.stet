@@ -1,10 +1,12 @@
 // States a price list as equations. The unknowns are each plan's base, each floor's premium and
 // each feature group's premium. The lowest floor has no unknown, since its premium is 0 by
-// definition. By plan, there's also an unknown for how much more than the shared premium a plan
-// charges for a group, and the plans with their own bands have their own unknowns for the floors.
+// definition, and nor has a group whose premium is fixed. By plan, there's also an unknown for how
+// much more than the shared premium a plan charges for a group, and the plans with their own bands
+// have their own unknowns for the floors.
 import ./apartments { Apartment, Plan }
 import ./bands { Bands }
 import ./features
+import ./fixed_premiums { Fixed }
 import ./linear { Equation }
 import ./modular { Residue }
 import ./money { Money }
@@ -53,6 +55,8 @@ pub type Model {
   plans: List<Plan>,
   floors: Floors,
   pub readonly groups: List<List<Text>>,
+  fixed: List<Money?>,     // each group's premium, if it's fixed
+  open_groups: List<Int>,  // the groups whose premiums have to be found
   // Amounts count in whole currency units if every price does, so that none is given cents.
   cents_per_unit: Int,
   // The position of each plan and group that could have an own premium, in order of precedence.
@@ -60,7 +64,7 @@ pub type Model {
   own_floors: Map<Plan, Floors> = Map(),
 }
 
-pub fn Model.new(for_sale: [Apartment]) -> Model {
+pub fn Model.new(for_sale: [Apartment], fixed: [Fixed] = []) -> Model {
   claim features.is_grouping(for_sale, result.groups)
   claim every apartment in for_sale {
     result.covers(apartment) and result.apartments.has(apartment)
@@ -71,11 +75,15 @@ pub fn Model.new(for_sale: [Apartment]) -> Model {
   // Sorting keeps the order of the spreadsheet's rows from deciding any tie.
   sorted = for_sale.sorted_by(each => (each.floor, each.plan, each.features, each.price))
   plans = Set.of(sorted.map(each => each.plan)).keys().sorted()
+  groups = features.groups(for_sale)
+  amounts = groups.map(group => fixed_premiums.amount_for(group, fixed))
   Model {
     apartments: sorted,
     plans,
     floors: Floors.new(sorted, plans.size),
-    groups: features.groups(for_sale),
+    groups,
+    fixed: amounts,
+    open_groups: List.filled_by(amounts.size, at => at).filter(at => amounts[at] is none),
     cents_per_unit: if sorted.all(each => each.price.units % 100 == 0) { 100 } else { 1 },
   }
 }
@@ -96,9 +104,9 @@ pub fn Model.by_plan(self, with_own_bands: [Plan]) -> Model {
   }
 
   for alike in @plans_by_precedence() {
-    for index, group in @groups {
+    for index in @open_groups {
       // One odd price is simpler as an exception, and the base can hold what all of them have.
-      if 1 < alike.count(each => each.features.has(group[0])) < alike.size {
+      if 1 < alike.count(each => each.features.has(@groups[index][0])) < alike.size {
         model.own_premiums[(alike[0].plan, index)] = model.own_premiums.size
       }
     }
@@ -140,10 +148,20 @@ pub fn Model.has_own_bands(self, plan: Str) -> Bool { @own_floors.has(plan) }
 fn Model.floors_for(self, plan: Str) -> read Floors { @own_floors.get(plan) else @floors }
 
 fn Model.group_unknown(self, group_index: Int) -> Int {
-  @plans.size + @floors.steps() + group_index
+  @plans.size + @floors.steps() + @open_groups.partition_point(open => open < group_index)
 }
 
 fn Model.own_premium_unknown(self, position: Int) -> Int { @group_unknown(@groups.size) + position }
+
+// What's left of a price once its fixed premiums are taken off. It may be below zero.
+fn Model.rest_of_price(self, apartment: Apartment) -> Int {
+  var rest: Money = apartment.price
+  for index, fixed in @fixed {
+    if fixed is some(premium) and apartment.features.has(@groups[index][0]) { rest -= premium }
+  }
+
+  rest.units / @cents_per_unit
+}
 
 // For each apartment: its base and premiums add up to its price.
 pub fn Model.price_equations(self) -> List<Equation> {
@@ -151,15 +169,15 @@ pub fn Model.price_equations(self) -> List<Equation> {
     floors = @floors_for(apartment.plan)
     var plus = floors.unknowns(floors.list.partition_point(floor => floor < apartment.floor))
     plus.push(@plans.partition_point(plan => plan < apartment.plan))
-    for index, group in @groups {
-      if not apartment.features.has(group[0]) { continue }
+    for index in @open_groups {
+      if not apartment.features.has(@groups[index][0]) { continue }
       plus.push(@group_unknown(index))
       if @own_premiums.get((apartment.plan, index)) is some(position) {
         plus.push(@own_premium_unknown(position))
       }
     }
 
-    Equation { plus, target: modular.of(apartment.price.units / @cents_per_unit) }
+    Equation { plus, target: modular.of(@rest_of_price(apartment)) }
   })
 }
 
@@ -170,9 +188,9 @@ pub fn Model.same_band_equations(self) -> List<Equation> {
   equations
 }
 
-// For each feature group: it costs nothing.
+// For each feature group that isn't fixed: it costs nothing.
 pub fn Model.no_premium_equations(self) -> List<Equation> {
-  List.filled_by(@groups.size, index => Equation { plus: [@group_unknown(index)] })
+  @open_groups.map(index => Equation { plus: [@group_unknown(index)] })
 }
 
 // For each plan that could have its own premium for a group: it pays the shared one.
@@ -197,9 +215,11 @@ pub fn Model.next_floor_equations(self) -> List<Equation> {
   equations
 }
 
-// An amount beyond twice the top price is either absurd or a fraction in disguise.
+// An amount beyond twice the top price is either absurd or a fraction in disguise. Fixed premiums
+// can leave much more than that to make up, in either direction.
 pub fn Model.largest_amount(self) -> Int {
-  2 * (@apartments.map(each => each.price.units).max() else 0) / @cents_per_unit
+  rests = @apartments.map(each => @rest_of_price(each))
+  2 * (max(rests.max() else 0, 0) - min(rests.min() else 0, 0))
 }
 
 pub fn Model.without_absurd_amounts(self, values: [Residue]) -> List<Residue> {
@@ -237,8 +257,9 @@ pub fn Model.tables(self, values: [Residue]) -> Tables {
 
   extras = List.filled_by(@groups.size, index => FeaturePremium {
     features: @groups[index],
-    premium: amounts[@group_unknown(index)],
+    premium: @fixed[index] else amounts[@group_unknown(index)],
     own: @own_amounts(index, amounts),
+    is_fixed: @fixed[index] is not none,
   })
 
   Tables { bases, bands: @floors.bands(amounts), own_bands, extras }
@@ -267,7 +288,7 @@ pub fn Model.values(self, tables: Tables) -> List<Residue> {
   })
 
   amounts.append(@floors.amounts(tables.bands))
-  amounts.append(tables.extras.map(extra => extra.premium))
+  amounts.append(@open_groups.map(index => tables.extras[index].premium))
   for (plan, index), _ in @own_premiums {
     amounts.push(tables.extras[index].premium_for(plan) - tables.extras[index].premium)
   }

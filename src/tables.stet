@@ -8,6 +8,7 @@ pub data FeaturePremium {
   features: List<Text>,
   premium: Money,
   own: Map<Plan, Money> = Map(),  // These plans pay their own premium in place of the shared one.
+  is_fixed: Bool = false,         // The premium was given, and not inferred.
 }
 
 pub data Tables {

@@ -2,6 +2,7 @@
 import random
 import ./apartments { Apartment, PriceList }
 import ./bands { Bands }
+import ./fixed_premiums { Amount, Fixed }
 import ./money { Money }
 import ./sheet
 import ./tables { FeaturePremium, Tables }
@@ -15,6 +16,8 @@ pub fn list_of(rows: [Text]) -> PriceList {
 
   sheet.parse(text).list
 }
+
+pub fn fix(feature: Str, amount: Amount) -> Fixed { Fixed { feature, amount } }
 
 // The tables on one line, as in "A=500 | 1..4=0 5..9=20 | corner+sea=7". A plan's own amounts
 // follow the shared ones, as in "sea=7 (B 9)".
