@@ -13,9 +13,14 @@ pub fn find(tables: Tables, fitting: PriceList) -> List<Text> {
   unsettled_amounts(tables, fitting) + odd_amounts(tables, rows) + misspellings(tables, rows)
 }
 
+// A fixed premium is known, so the list doesn't have to establish it.
+fn inferred_rows(tables: Tables) -> List<PremiumRow> {
+  tables.premium_rows().filter(row => not row.extra.is_fixed)
+}
+
 fn unsettled_amounts(tables: Tables, fitting: PriceList) -> List<Text> {
   amounts = Amounts {
-    premiums: tables.premium_rows(),
+    premiums: inferred_rows(tables),
     sets: tables.band_sets(),
     plans: tables.bases.keys(),
   }
@@ -60,7 +65,7 @@ fn unsettled_amounts(tables: Tables, fitting: PriceList) -> List<Text> {
 
 fn odd_amounts(tables: Tables, fitting: [Apartment]) -> List<Text> {
   var doubts = List<Text>()
-  for row in tables.premium_rows() {
+  for row in inferred_rows(tables) {
     if row.premium != 0 and fills_whole_floors(row, tables, fitting) {
       doubts.push(
         "The amount for {row.name()} may be a floor premium, since every apartment on its floors has it."

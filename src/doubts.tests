@@ -1,11 +1,12 @@
 import ./bands { Bands }
 import ./exceptions
+import ./fixed_premiums { Fixed }
 import ./infer
-import ./towers { list_of }
+import ./towers { fix, list_of }
 
-fn doubts_about(rows: [Text], is_by_plan: Bool = false) -> List<Text> {
+fn doubts_about(rows: [Text], is_by_plan: Bool = false, fixed: [Fixed] = []) -> List<Text> {
   list = list_of(rows)
-  pricing = infer.recast(list, is_by_plan)
+  pricing = infer.recast(list, is_by_plan, fixed)
   find(pricing.tables, exceptions.fitting(list, pricing))
 }
 
@@ -95,4 +96,33 @@ test "a misspelling costs the same by the amounts that the plan really gets" {
   expect doubts_by_plan(plan_b + twice(["1,B,seaa,760"]))
     == ["The feature \"seaa\" may be a typing error for \"sea\", which costs the same."]
   expect doubts_by_plan(plan_b + twice(["1,B,seaa,730"])) == []
+}
+
+test "a fixed premium is known, and so is what it settles" {
+  rows: List<Text> = each(
+    twice(["1,A,,500", "1,B,sea,730"]),        // It can't be separated from B's base.
+    ["1,A,,500", "1,A,,500", "1,A,sea,5000"],  // No price shows it.
+    ["1,A,,500", "1,A,,500", "1,A,sea,530"],   // It rests on one price.
+    twice(["1,A,,500", "2,A,sea,530"]),        // It may be a floor premium.
+  )
+
+  is_by_plan = each(false, true)
+  expect not doubts_about(rows, is_by_plan).is_empty()
+  expect doubts_about(rows, is_by_plan, [fix("sea", 30)]) == []
+}
+
+test "the amounts beside a fixed premium can still be in doubt" {
+  sea = [fix("sea", 30)]
+  expect doubts_about(twice(["1,A,,500", "1,A,sea,530", "1,B,deck;sea,790"]), fixed: sea)
+    == ["The list can't separate the amounts for deck, plan B. Another split would fit too."]
+  expect doubts_about(["1,A,,500", "1,A,,500", "1,PH,sea,900"], fixed: sea)
+    == ["An amount rests on one price alone, so a typing error would go unseen in: 3."]
+  expect doubts_about(twice(["1,A,,500", "1,B,sea,20"]), fixed: sea)
+    == ["The base for plan B isn't above zero."]
+}
+
+test "a misspelling of a fixed feature is still spotted" {
+  rows = twice(twice(["1,A,,500", "1,A,sea view,530"]) + ["1,A,sea veiw,530"])
+  expect doubts_about(rows, fixed: [fix("sea view", 30)])
+    == ["The feature \"sea veiw\" may be a typing error for \"sea view\", which costs the same."]
 }

@@ -7,7 +7,7 @@ import ./exceptions { Exception }
 import ./money { pretty, signed }
 import ./pricing { Pricing }
 import ./sheet { Sheet }
-import ./tables { BandSet, Tables, Users }
+import ./tables { BandSet, FeaturePremium, Tables, Users }
 
 // The apartments for sale, and those of them that the tables price exactly.
 data Evidence { for_sale: List<Apartment>, fitting: List<Apartment> }
@@ -116,11 +116,18 @@ fn feature_section(tables: Tables, evidence: Evidence) -> Text {
       row.name(),
       signed(row.premium),
       evidence.support(each => row.applies_to(each)),
-      if row.extra.features.size > 1 { "inseparable: always together, so one premium" } else { "" },
+      premium_note(row.extra),
     ])
   }
 
   section("Feature premiums", ["Feature", "Premium", "Fit"], [:left, :right, :right], rows)
+}
+
+fn premium_note(extra: FeaturePremium) -> Text {
+  var notes = List<Text>()
+  if extra.is_fixed { notes.push("fixed") }
+  if extra.features.size > 1 { notes.push("inseparable: always together, so one premium") }
+  notes.join("; ")
 }
 
 fn exception_section(title: Str, odd: [Exception]) -> Text {

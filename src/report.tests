@@ -222,3 +222,19 @@ test "control characters in the name of a plan with its own amounts don't reach 
   expect report.contains("Floor bands for plan B") and report.contains("view (plan B")
   expect not report.contains("\u{1b}")
 }
+
+test "a fixed premium's row says so, and still says if it's inseparable" {
+  list = towers.list_of(["1,A,,500", "1,A,corner;sea,530", "1,A,deck,510", "1,A,park,520"])
+  parsed = Sheet { ..sheet.parse("unit,floor,plan,price\n1,1,A,5"), list }
+  report = write(parsed, infer.recast(list, fixed: [towers.fix("sea", 30), towers.fix("park", 20)]))
+  expect report.cut_text("Feature premiums\n").1 == """
+      Feature       Premium     Fit
+      corner + sea      +30  1 of 1  fixed; inseparable: always together, so one premium
+      deck              +10  1 of 1
+      park              +20  1 of 1  fixed
+
+    Worth checking
+      - An amount rests on one price alone, so a typing error would go unseen in: 3.
+
+    """
+}
