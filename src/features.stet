@@ -70,7 +70,7 @@ pub fn names(apartments: [Apartment]) -> List<Text> {
   seen.keys().sorted()
 }
 
-fn are_inseparable(apartments: [Apartment], a: Text, b: Text) -> Bool {
+pub fn are_inseparable(apartments: [Apartment], a: Text, b: Text) -> Bool {
   claim result == always_together(apartments, a, b)
 
   apartments.all(apartment => apartment.features.has(a) == apartment.features.has(b))

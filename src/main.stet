@@ -1,8 +1,11 @@
 // premiums LIST [--out FOLDER] [--replace] [--by-plan] [--feature COLUMN]...
+//   [--premium FEATURE=AMOUNT]...
 import cli
 import io
 import system
+import ./apartments
 import ./export
+import ./fixed_premiums
 import ./infer
 import ./output
 import ./report
@@ -26,10 +29,14 @@ data Options {
   replace: Bool,         // replace the results that are in that folder
   by_plan: Bool,         // let a plan have its own floor bands and feature premiums
   features: List<Text>,  // read this column as a feature too
+  premiums: List<Text>,  // give this feature exactly this premium
 } where out is not none or not replace, "--replace needs --out"
 
 Options is cli.Cli {
-  list as "LIST", out as "-o --out FOLDER", features as "--feature COLUMN"
+  list as "LIST",
+  out as "-o --out FOLDER",
+  features as "--feature COLUMN",
+  premiums as "--premium FEATURE=AMOUNT"
 }
 
 const bad_list: u8 = 1
@@ -42,6 +49,7 @@ fn complain(exit_code: u8, message: Str) -> u8 {
 
 fn main() -> u8 {
   options = cli.read<Options>("premiums") catch e { return cli.report(e) }
+  fixed = fixed_premiums.parse(options.premiums) catch e { return complain(bad_command, e.problem) }
   bytes = io.read(options.list.path()) catch e { return complain(bad_command, "{e}") }
   text = bytes.utf8()
     else return complain(bad_list, "{options.list.text()}: it has to be saved as CSV in UTF-8")
@@ -51,7 +59,11 @@ fn main() -> u8 {
     return bad_list
   }
 
-  pricing = infer.recast(parsed.list, options.by_plan)
+  fixed_premiums.check(fixed, apartments.for_sale(parsed.list)) catch e {
+    return complain(bad_command, e.problem)
+  }
+
+  pricing = infer.recast(parsed.list, options.by_plan, fixed)
   account = report.write(parsed, pricing)
   if options.out is some(folder) {
     files = export.files(parsed.list, pricing, account)

@@ -17,7 +17,9 @@ pub fn list_of(rows: [Text]) -> PriceList {
   sheet.parse(text).list
 }
 
-pub fn fix(feature: Str, amount: Amount) -> Fixed { Fixed { feature, amount } }
+pub fn fix(feature: Str, amount: Amount) -> Fixed {
+  Fixed { typed: "{feature}={amount}", feature, amount }
+}
 
 // The tables on one line, as in "A=500 | 1..4=0 5..9=20 | corner+sea=7". A plan's own amounts
 // follow the shared ones, as in "sea=7 (B 9)".
