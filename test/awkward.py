@@ -3,6 +3,7 @@
 # and names with quotes, separators and line breaks. For each, it plays the sales system with
 # Python's own CSV reader and decimals, and then checks that the sold rows made no difference.
 # It does the same with --by-plan, on lists where some plans are priced their own way.
+# Then it runs each list again with some premiums fixed, mostly at amounts that don't fit.
 import csv
 import itertools
 import os
@@ -156,9 +157,14 @@ def check_sharing(for_sale):
     return len(owners) > 1, any(row["plan"] for row in extras)
 
 
-def check_against_shared(for_sale):
+def check_same_tables():
+    for name in TABLES:
+        assert Path(f"all/{name}.csv").read_bytes() == Path(f"unsold/{name}.csv").read_bytes(), name
+
+
+def check_against_shared(for_sale, options):
     """--by-plan either leaves fewer exceptions, or changes no amount."""
-    run(for_sale, "shared", ",", "Contract Price", [])
+    run(for_sale, "shared", ",", "Contract Price", options)
     before = len(rows("overrides", "shared"))
     second_line = Path("all/report.txt").read_text(encoding="utf-8").split("\n")[1]
     assert second_line == f"Without --by-plan: {before} exception{'s' * (before != 1)}."
@@ -167,7 +173,32 @@ def check_against_shared(for_sale):
             assert rows(name) == [{"plan": "", **row} for row in rows(name, "shared")], name
 
 
-premiums, kinds = [], []
+def check_fixed(rng, apartments, for_sale, options):
+    """Fixes some rows of the last run's premiums, and returns their amounts."""
+    fixed, typed = {}, []
+    for row in rows("feature_premiums"):
+        if not row.get("plan") and rng.random() < 0.5:
+            found = int(Decimal(row["premium"]))
+            choices = [found, found - 3, 0, 10**13, -10**13]
+            amount = fixed[row["features"]] = rng.choice([a for a in choices if abs(a) <= 10**13])
+            for name in rng.choices(row["features"].split("; "), k=rng.randrange(1, 3)):
+                typed.append(f"--premium={rng.choice([name, name.upper()])}={amount}")
+
+    run(apartments, "all", ",", "Contract Price", options + typed)
+    check_prices(apartments)
+    saved = [row for row in rows("feature_premiums") if row["features"] in fixed]
+    assert [(row["features"], row["premium"], row.get("plan", "")) for row in saved] == [
+        (key, str(amount), "") for key, amount in fixed.items()
+    ]
+
+    run(for_sale, "unsold", ",", "Contract Price", typed[::-1] + options)
+    check_same_tables()
+    if options:
+        check_against_shared(for_sale, typed)
+    return list(fixed.values())
+
+
+premiums, kinds, fixed_amounts = [], [], []
 for by_plan, seed in itertools.product([False, True], range(200)):
     print("seed", seed, "by plan" * by_plan)
     rng, options = random.Random(seed), ["--by-plan"] * by_plan
@@ -178,12 +209,13 @@ for by_plan, seed in itertools.product([False, True], range(200)):
     for_sale = [each for each in apartments if not each["is_sold"]]
     rng.shuffle(for_sale)
     run(for_sale, "unsold", ",", "Contract Price", options)
-    for name in TABLES:
-        assert Path(f"all/{name}.csv").read_bytes() == Path(f"unsold/{name}.csv").read_bytes(), name
+    check_same_tables()
 
     if by_plan:
-        check_against_shared(for_sale)
+        check_against_shared(for_sale, [])
         kinds.append(check_sharing(for_sale))
+
+    fixed_amounts += check_fixed(rng, apartments, for_sale, options)
 
 # The lists have to keep reaching the amounts that are hardest to write.
 assert any(-1 < premium < 0 for premium in premiums)
@@ -191,3 +223,6 @@ assert any(premium < -10**6 and premium % 1 for premium in premiums)
 
 # They also have to reach own bands and own premiums, apart and together, and neither.
 assert all(kinds.count(kind) >= 10 for kind in itertools.product([False, True], repeat=2))
+
+# And they have to reach the largest premiums that can be fixed, and 0.
+assert all(fixed_amounts.count(amount) >= 10 for amount in [-10**13, 0, 10**13])
