@@ -28,8 +28,8 @@ data Tower {
   effort: Int,
 }
 
-// `shared` has the tables that the list gets when every amount is shared.
-pub fn simplest(model: Model, shared: Tables) -> Tables {
+// The search goes on from the best of `starts`, such as the tables with every amount shared.
+pub fn simplest(model: Model, starts: [Tables]) -> Tables {
   claim model.is_served_by(result)
 
   tower = Tower {
@@ -39,7 +39,8 @@ pub fn simplest(model: Model, shared: Tables) -> Tables {
   }
 
   var rng = random.new(0)
-  var best = tower.explore(shared, edit rng)
+  explored = starts.map(tables => tower.explore(tables, edit rng))
+  var best = explored.min_by(found => found.score) else panic("there was a start")
   for _ in 0..tower.effort {
     // These show which bands each plan would have by itself.
     apart = tower.explore(tower.unshared(best.tables), edit rng).tables

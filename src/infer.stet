@@ -93,7 +93,13 @@ fn better_by_plan(for_sale: [Apartment], fixed: [Fixed], shared: Tables) -> Tabl
   claim identical(result, shared)
     or (is_complete and result.miss_count(for_sale) < shared.miss_count(for_sale))
 
-  own = by_plan.simplest(Model.new(for_sale, fixed), shared)
+  // As in find_tables, the tables with nothing fixed show the pattern best.
+  var starts: List<Tables> = [shared]
+  if not fixed.is_empty() {
+    starts.push(by_plan.simplest(Model.new(for_sale), [find_tables(for_sale, [])]))
+  }
+
+  own = by_plan.simplest(Model.new(for_sale, fixed), starts)
   if own.misses(for_sale) < shared.misses(for_sale) { own } else { shared }
 }
 

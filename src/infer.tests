@@ -293,17 +293,40 @@ test "with a fixed premium too, the search counts the costs that NOTES.md gives"
   expect Search.new(model).cost(values) + fixed_cost == complexity(model.tables(values), list)
 }
 
+// Fixes the tower's first premiums, each at so much more than its prices were built with.
+fn expect_simple_tables_around(tower: towers.Tower, is_by_plan: Bool, errors: [Int]) {
+  var planted = copy tower.tables, fixed = List<Fixed>()
+  for index, edit extra in planted.extras {
+    error = errors.get(index) else break
+    extra.premium += Money(error)
+    extra.own.clear()
+    fixed.push(fix(extra.features[0], extra.premium.units / 100))
+  }
+
+  found = recast(tower.list, is_by_plan, fixed).tables
+  expect complexity(found, tower.list) <= complexity(planted, tower.list)
+}
+
 test "around a fixed premium, right or wrong, the tables are as simple as a list's own" {
   set_time_limit(120s)
   is_by_plan = each(false, true)
   shapes = if is_by_plan { shapes_by_plan } else { hard_shapes }
   tower = towers.build(shapes[each(0..shapes.size)], each(0..3))
-  var planted = copy tower.tables
-  edit first = planted.extras.first_where(_ => true) else return
-  first.premium += Money(each(0, 7000))
-  first.own.clear()
+  expect_simple_tables_around(tower, is_by_plan, [each(0, 7000)])
+}
 
-  fixed = fix(first.features[0], first.premium.units / 100)
-  found = recast(tower.list, is_by_plan, [fixed]).tables
-  expect complexity(found, tower.list) <= complexity(planted, tower.list)
+test "that holds by plan with many features, even if two wrong premiums miss half the prices" {
+  set_time_limit(120s)
+  shape = Shape {
+    floors: 30,
+    stacks: 8,
+    plans: 4,
+    scattered_features: 12,
+    percent_own_bands: 50,
+    percent_own_premiums: 10,
+    percent_odd: 8,
+    percent_sold: 20,
+  }
+
+  expect_simple_tables_around(towers.build(shape, 13), true, [7000, 14_000])
 }
