@@ -21,6 +21,7 @@ pub fn files(list: PriceList, pricing: Pricing, report: Str) -> List<File> {
 
   proved require pricing.exceptions_if_shared is not none or pricing.tables.is_all_shared()
   claim sales_system.load(result).is_right_for(list)
+  claim shows_shared_premiums(sales_system.load(result), pricing.tables.extras)
 
   tables = pricing.tables
   has_plans = pricing.exceptions_if_shared is not none
@@ -35,6 +36,7 @@ pub fn files(list: PriceList, pricing: Pricing, report: Str) -> List<File> {
   ]
 
   proof faithful_files_are_right(sales_system.load(written), pricing, bands, extras, list)
+  proof shared_premiums_read_back(sales_system.load(written), extras, tables.extras)
   written
 }
 
@@ -62,7 +64,7 @@ fn band_rows(tables: Tables) -> List<BandRow> {
 }
 
 fn extra_rows(extras: [FeaturePremium]) -> List<ExtraRow> {
-  claim lists_extras(result, extras)
+  claim lists_extras(result, extras) and lists_shared_premiums(result, extras)
   claim every apartment: Apartment {
     result.sum(row => row.charge(extras, apartment)) == tables.cents_for_features(extras, apartment)
   }

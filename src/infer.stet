@@ -4,7 +4,7 @@ import ./apartments { Apartment, PriceList }
 import ./by_plan
 import ./compare
 import ./features
-import ./fixed_premiums { Fixed }
+import ./fixed_premiums { Fixed, are_kept, are_usable }
 import ./model { Model }
 import ./pricing { Pricing }
 import ./rough_fit
@@ -37,6 +37,7 @@ pub fn recast(list: PriceList, is_by_plan: Bool = false, fixed: [Fixed] = []) ->
   }
 
   claim tables.are_disjoint(result.tables.extras)
+  claim if are_usable(fixed, apartments.for_sale(list)) { are_kept(fixed, result.tables.extras) }
   claim (result.exceptions_if_shared is not none) == is_by_plan
   claim is_by_plan or result.tables.is_all_shared()
   claim identical(
@@ -49,22 +50,27 @@ pub fn recast(list: PriceList, is_by_plan: Bool = false, fixed: [Fixed] = []) ->
 }
 
 // Two lists that differ only in their sold apartments get the same tables.
-pub proof fn sold_apartments_have_no_influence(a: PriceList, b: PriceList, is_by_plan: Bool) {
+pub proof fn sold_apartments_have_no_influence(
+  a: PriceList,
+  b: PriceList,
+  is_by_plan: Bool,
+  fixed: [Fixed],
+) {
   require identical(
     a.values().filter(each => not each.is_sold),
     b.values().filter(each => not each.is_sold),
   )
 
-  claim if recast(a, is_by_plan) returns first {
-    if recast(b, is_by_plan) returns second { identical(first.tables, second.tables) }
+  claim if recast(a, is_by_plan, fixed) returns first {
+    if recast(b, is_by_plan, fixed) returns second { identical(first.tables, second.tables) }
   }
 }
 
 // Going by plan either leaves fewer exceptions, or changes no amount.
-pub proof fn by_plan_is_better_or_the_same(list: PriceList) {
+pub proof fn by_plan_is_better_or_the_same(list: PriceList, fixed: [Fixed]) {
   spec for_sale = list.values().filter(each => not each.is_sold)
-  claim if recast(list, false) returns shared {
-    if recast(list, true) returns own {
+  claim if recast(list, false, fixed) returns shared {
+    if recast(list, true, fixed) returns own {
       own.exceptions_if_shared == shared.tables.miss_count(for_sale)
         and (own.tables.miss_count(for_sale) < shared.tables.miss_count(for_sale)
           or identical(own.tables, shared.tables))
@@ -76,6 +82,7 @@ pub proof fn by_plan_is_better_or_the_same(list: PriceList) {
 fn choose_tables(for_sale: [Apartment], is_by_plan: Bool, fixed: [Fixed]) -> (Tables, Int?) {
   claim features.is_grouping(for_sale, result.0.extras.map(extra => extra.features))
   claim every apartment in for_sale { result.0.covers(apartment) }
+  claim if are_usable(fixed, for_sale) { are_kept(fixed, result.0.extras) }
   claim (result.1 is not none) == is_by_plan
   claim is_by_plan or result.0.is_all_shared()
 
@@ -89,6 +96,7 @@ fn choose_tables(for_sale: [Apartment], is_by_plan: Bool, fixed: [Fixed]) -> (Ta
 
 fn better_by_plan(for_sale: [Apartment], fixed: [Fixed], shared: Tables) -> Tables {
   spec is_complete = features.is_grouping(for_sale, result.extras.map(extra => extra.features))
+    and (not are_usable(fixed, for_sale) or are_kept(fixed, result.extras))
     and every apartment in for_sale { result.covers(apartment) }
   claim identical(result, shared)
     or (is_complete and result.miss_count(for_sale) < shared.miss_count(for_sale))
@@ -106,6 +114,7 @@ fn better_by_plan(for_sale: [Apartment], fixed: [Fixed], shared: Tables) -> Tabl
 fn find_tables(for_sale: [Apartment], fixed: [Fixed]) -> Tables {
   claim features.is_grouping(for_sale, result.extras.map(extra => extra.features))
   claim every apartment in for_sale { result.covers(apartment) }
+  claim if are_usable(fixed, for_sale) { are_kept(fixed, result.extras) }
   claim result.is_all_shared()
 
   // A fixed premium that many prices disagree with misleads the estimates. So the search also goes
@@ -120,6 +129,9 @@ fn find_tables(for_sale: [Apartment], fixed: [Fixed]) -> Tables {
 const estimates = 6
 
 fn simplest(model: Model, drafts: [Tables]) -> Tables {
+  claim model.is_served_by(result)
+  claim if model.is_all_shared() { result.is_all_shared() }
+
   search = Search.new(model)
   results = List.filled_by(estimates + drafts.size, attempt => {
     var rng = random.new(attempt)  // Fixed seeds give a list the same tables on every run.

@@ -4,6 +4,7 @@ import cli
 import io
 import system
 import ./apartments
+import ./columns
 import ./export
 import ./fixed_premiums
 import ./infer
@@ -15,6 +16,17 @@ import ./sheet
 // Whatever is saved gives the sales system every price in the list that was read.
 claim before output.save(_, _, files, _) {
   last sheet.parse returned parsed and sales_system.load(files).is_right_for(parsed.list)
+}
+
+// Whatever is saved has each --premium at exactly the amount that was typed, for every plan.
+claim before output.save(_, _, files, _) {
+  any cli.read<Options>(_, _, _, _, _) returned options {
+    every typed in options.premiums {
+      typed.cut_last('=') is (name, some(number))
+        and parsed_int(number) is some(amount)
+        and sales_system.load(files).charges_exactly(columns.normalized(name), amount * 100)
+    }
+  }
 }
 
 // The file that's kept out of harm's way is the one that was read.

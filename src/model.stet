@@ -55,17 +55,25 @@ pub type Model {
   plans: List<Plan>,
   floors: Floors,
   pub readonly groups: List<List<Text>>,
-  fixed: List<Money?>,     // each group's premium, if it's fixed
-  open_groups: List<Int>,  // the groups whose premiums have to be found
+  pub readonly fixed: List<Money?>,  // each group's premium, if it's fixed
+  open_groups: List<Int>,            // the groups whose premiums have to be found
   // Amounts count in whole currency units if every price does, so that none is given cents.
   cents_per_unit: Int,
   // The position of each plan and group that could have an own premium, in order of precedence.
   own_premiums: Map<(Text, Int), Int> = Map(),
   own_floors: Map<Plan, Floors> = Map(),
 }
+  claim @fixed.size == @groups.size
+  claim every index in @open_groups { 0 <= index < @fixed.size and @fixed[index] is none }
+  // No plan can have its own premium in place of a fixed one.
+  claim every key, _ in @own_premiums { @open_groups.has(key.1) }
 
 pub fn Model.new(for_sale: [Apartment], fixed: [Fixed] = []) -> Model {
   claim features.is_grouping(for_sale, result.groups)
+  claim every index, group in result.groups {
+    result.fixed[index] == fixed_premiums.amount_for(group, fixed)
+  }
+
   claim every apartment in for_sale {
     result.covers(apartment) and result.apartments.has(apartment)
   }
@@ -90,7 +98,7 @@ pub fn Model.new(for_sale: [Apartment], fixed: [Fixed] = []) -> Model {
 
 // The same list, where any plan may have its own premiums, and these plans have their own bands.
 pub fn Model.by_plan(self, with_own_bands: [Plan]) -> Model {
-  claim result.groups == @groups
+  claim result.groups == @groups and result.fixed == @fixed
   claim every apartment in @apartments {
     if @covers(apartment) { result.covers(apartment) }
   }
@@ -227,15 +235,22 @@ pub fn Model.without_absurd_amounts(self, values: [Residue]) -> List<Residue> {
   values.map(value => if modular.to_int(value).abs() <= largest { value } else { 0 })
 }
 
-// The tables have this model's groups, and the plans and floors of its apartments.
+// The tables have a row for each group, and every plan pays the premiums that are fixed.
+pub spec fn Model.has_rows_in(self, tables: Tables) -> Bool {
+  tables.extras.map(extra => extra.features) == @groups and every index, extra in tables.extras {
+    if @fixed[index] is some(premium) { extra.premium == premium and extra.own.is_empty() }
+  }
+}
+
+// The tables have those rows, and the plans and floors of this model's apartments.
 pub spec fn Model.is_served_by(self, tables: Tables) -> Bool {
-  tables.extras.map(extra => extra.features) == @groups and every apartment in @apartments {
+  @has_rows_in(tables) and every apartment in @apartments {
     if @covers(apartment) { tables.covers(apartment) }
   }
 }
 
 pub fn Model.tables(self, values: [Residue]) -> Tables {
-  claim result.extras.map(extra => extra.features) == @groups
+  claim @has_rows_in(result)
   claim every apartment: Apartment {
     if @covers(apartment) { result.covers(apartment) }
   }
@@ -266,7 +281,7 @@ pub fn Model.tables(self, values: [Residue]) -> Tables {
 }
 
 fn Model.own_amounts(self, group_index: Int, amounts: [Money]) -> Map<Plan, Money> {
-  claim if @own_premiums.is_empty() { result.is_empty() }
+  claim if @own_premiums.is_empty() or not @open_groups.has(group_index) { result.is_empty() }
 
   var own = Map<Plan, Money>()
   for plan in @plans {

@@ -135,3 +135,13 @@ pub spec fn Saved.is_right_for(self, list: PriceList) -> Bool {
     and @charges_nothing_twice()
     and every unit, apartment in list { @reproduces(unit, apartment) }
 }
+
+// The feature has a row, and any row that names it is for every plan and has exactly this amount.
+pub spec fn Saved.charges_exactly(self, feature: [u8], cents: Int) -> Bool {
+  (any extra in @extras { cell(extra, 0).text_parts("; ").has(feature) })
+    and every extra in @extras {
+      if cell(extra, 0).text_parts("; ").has(feature) {
+        cents_in(cell(extra, 1)) == cents and cell(extra, 2).size == 0
+      }
+    }
+}

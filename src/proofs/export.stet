@@ -79,6 +79,25 @@ spec fn lists_extras(rows: [ExtraRow], extras: [FeaturePremium]) -> Bool {
     }
 }
 
+// Each group has a shared row, and that has its shared premium.
+spec fn lists_shared_premiums(rows: [ExtraRow], extras: [FeaturePremium]) -> Bool {
+  (every group in 0..extras.size {
+    any row in rows { row.group == group }
+  })
+    and every row in rows {
+      if row.plan.is_empty() { extras.get(row.group)?.premium == row.premium }
+    }
+}
+
+// Where no plan has its own premium, the saved file charges every plan the shared one.
+pub spec fn shows_shared_premiums(saved: Saved, extras: [FeaturePremium]) -> Bool {
+  every extra in extras {
+    if extra.own.is_empty() {
+      every name in extra.features { saved.charges_exactly(name, extra.premium.units) }
+    }
+  }
+}
+
 spec fn ExtraRow.charge(self, extras: [FeaturePremium], apartment: Apartment) -> Int {
   extra = extras.get(@group) else return 0
   is_for_plan = if extra.own.has(apartment.plan) {
@@ -126,6 +145,20 @@ proof fn same_charges(
     saved.charge(saved.extras[i], apartment) == row.charge(extras, apartment)
   } by {
     names_read_back(extras[row.group].features)  // This is why no name may have a semicolon.
+  }
+}
+
+proof fn shared_premiums_read_back(saved: Saved, premiums: [ExtraRow], extras: [FeaturePremium]) {
+  require shows_extras(saved.extras, premiums, extras), lists_extras(premiums, extras)
+  require lists_shared_premiums(premiums, extras), has_plain_names(extras), are_disjoint(extras)
+  claim shows_shared_premiums(saved, extras)
+
+  prove every i, row in premiums {
+    every name: Text {
+      cell(saved.extras[i], 0).text_parts("; ").has(name) == extras[row.group].features.has(name)
+    }
+  } by {
+    names_read_back(extras[row.group].features)
   }
 }
 

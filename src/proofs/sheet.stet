@@ -1,11 +1,18 @@
 // Why a sold row has no influence on how the others are read, and so none on the tables.
 part of sheet
 
+import /src/fixed_premiums { Fixed }
 import /src/infer
 
 // Two spreadsheets with the same headings and the same rows for sale have the same apartments for
 // sale, and get the same tables.
-pub proof fn sold_rows_have_no_influence(a: Str, b: Str, feature_headings: [Text]) {
+pub proof fn sold_rows_have_no_influence(
+  a: Str,
+  b: Str,
+  feature_headings: [Text],
+  is_by_plan: Bool,
+  fixed: [Fixed],
+) {
   claim if parse(a, feature_headings) returns first and parse(b, feature_headings) returns second {
     if filled_rows(a) returns rows_a and filled_rows(b) returns rows_b {
       header = rows_a[0].1
@@ -20,9 +27,10 @@ pub proof fn sold_rows_have_no_influence(a: Str, b: Str, feature_headings: [Text
           first.list.values().filter(each => not each.is_sold),
           second.list.values().filter(each => not each.is_sold),
         )
-          and if infer.recast(first.list) returns x and infer.recast(second.list) returns y {
-            identical(x.tables, y.tables)
-          }
+          and if infer.recast(first.list, is_by_plan, fixed) returns x
+              and infer.recast(second.list, is_by_plan, fixed) returns y {
+                identical(x.tables, y.tables)
+              }
       }
     }
   }
