@@ -152,14 +152,6 @@ proof fn shared_premiums_read_back(saved: Saved, premiums: [ExtraRow], extras: [
   require shows_extras(saved.extras, premiums, extras), lists_extras(premiums, extras)
   require lists_shared_premiums(premiums, extras), has_plain_names(extras), are_disjoint(extras)
   claim shows_shared_premiums(saved, extras)
-
-  prove every i, row in premiums {
-    every name: Text {
-      cell(saved.extras[i], 0).text_parts("; ").has(name) == extras[row.group].features.has(name)
-    }
-  } by {
-    names_read_back(extras[row.group].features)
-  }
 }
 
 proof fn same_bands(saved: Saved, bands: [BandRow], tables: Tables, apartment: Apartment) {
