@@ -22,7 +22,7 @@ pub fn find_slip(listed: Money, expected: Money) -> Slip? {
 }
 
 pub fn is_out_of_scale(price: Int, typical: Int) -> Bool {
-  price > typical * 5 or typical > price * 5
+  i128(price) > i128(typical) * 5 or i128(typical) > i128(price) * 5
 }
 
 // The one slip that would turn `meant` into `typed`. It works for a name's letters too.

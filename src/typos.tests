@@ -20,3 +20,7 @@ test "a small, round change of one digit is taken as deliberate" {
 
 expect usual_step([654_000, 700_000]) == 1000 and usual_step([5.25, 10]) == 0.01
 expect usual_step([]) == 0.01
+
+test "a price can be compared with 2,000 fixed premiums of ten trillion" {
+  expect find_slip(900, money.max_price * 2000 + 500) == :out_of_scale
+}
