@@ -9,6 +9,7 @@ errors are pointed out.
     tmp/main examples/tower.csv --out tmp/pricing  # saves the tables and the report too
     tmp/main examples/tower.csv --out tmp/pricing --replace
     tmp/main examples/by_plan.csv --by-plan        # lets a plan have its own bands and premiums
+    tmp/main examples/tower.csv --premium "roof terrace=150000"  # fixes a premium that you know
 
 ## The price list
 Save the spreadsheet as CSV in UTF-8, with headings in the first row. Their case and order don't
@@ -101,6 +102,33 @@ feature's shared row. Plans go in the order of the base prices.
 A plan gets its own amounts only where that makes the tables simpler, as NOTES.md counts it. If that
 leaves no fewer exceptions, the amounts are the ones that the list gets without the option.
 
+## A premium that you already know
+`--premium FEATURE=AMOUNT` fixes a feature's premium, and can be repeated. In examples/tower.csv only
+the penthouse has a roof terrace, so the list can't separate that from its base, which takes all
+2,375,000. If you know that the terrace is 150,000:
+
+    $ tmp/main examples/tower.csv --premium "roof terrace=150000"
+    ...
+      Penthouse  2,225,000    1 of 1
+    ...
+    Feature premiums
+      Feature                 Premium       Fit
+      corner + wrap balcony   +18,000    8 of 8  inseparable: always together, so one premium
+      roof terrace           +150,000    1 of 1  fixed
+      sea view                +45,000  11 of 12
+
+FEATURE is a feature's name, such as `parking` or `view: sea`, in any case. AMOUNT follows the last
+`=`. It's whole, in plain digits with an optional minus, and at most ten trillion either way. It may
+be 0.
+
+The feature's row has exactly that amount, even where another would fit more prices, and the other
+amounts are found around it. Inseparable features share a row, so `corner=20000` would fix the one
+premium for corner and wrap balcony together. With `--by-plan`, every plan pays the fixed amount,
+and the count "Without --by-plan" uses it too. "Worth checking" takes a fixed amount as known.
+
+It's a wrong command, and nothing is saved, if an amount is bad, if no apartment for sale has the
+feature, or if a feature or a row is given two different amounts. The same amount twice is fine.
+
 ## How it finds the pattern
 Pairs of similar apartments vote on what their difference is worth (src/compare.stet), and a rough
 fit of all the prices gives a second opinion (src/rough_fit.stet). From those estimates it looks for
@@ -111,8 +139,12 @@ With `--by-plan` it goes on from those tables, and tries different sets of plans
 bands (src/by_plan.stet). For 2,000 apartments in 20 plans, that takes about a second with 4
 features, 7 seconds with 10, and 20 with 20.
 
+With `--premium` it also searches with nothing fixed, and goes on from there, since an amount that
+many prices disagree with would hide the pattern. So it takes two to four times as long.
+
 ## What's proved
-These hold for every list that's accepted, in each run that finishes, with `--by-plan` or without.
+These hold for every list that's accepted, in each run that finishes, with `--by-plan` and
+`--premium` or without.
 
 **The saved files.** src/sales_system.stet describes how a sales system reads the CSV text and adds
 up a price, apart from the code that writes it. By that description:
@@ -120,8 +152,11 @@ up a price, apart from the code that writes it. By that description:
 - For any one plan, no floor is in two bands and no feature is in two rows of the premiums.
 - Every sold apartment has an override at its contract price, with the reason `sold`. One that's for
   sale has an override only if the tables miss its price.
+- The feature in each `--premium` has a row, at exactly the amount that was typed, and no plan has a
+  row of its own for it.
 
-This proof runs from the apartments as they were read to the text that's handed over to be saved.
+This proof runs from the options and the apartments as they were read to the text that's handed over
+to be saved. Ignoring the case and spacing of a `--premium`'s feature is only tested.
 The files' headings, the order of their rows, and putting that text on the disk, are only tested.
 
 **The tables.**
@@ -131,7 +166,8 @@ The files' headings, the order of their rows, and putting that text on the disk,
 - Without `--by-plan`, no plan has an amount of its own. With it, the tables either miss fewer
   prices for sale than those without, or are the very same.
 - Two spreadsheets with the same headings, and the same rows for sale in the same order, get the
-  same tables, whatever their sold rows hold. A bad sold row can still have a list refused.
+  same tables from the same options, whatever their sold rows hold. A bad sold row can still have a
+  list refused.
 
 **The rows.**
 - Each row is one apartment, with that row's unit, floor and plan.
@@ -153,17 +189,21 @@ puts there in between is lost.
 ## What's only tested
 - Where the proofs above stop. Two scripts rebuild every price from the saved files, with Python's
   own CSV reader and arithmetic. One has 4,000 apartments. The other has 400 small lists with cents,
-  discounts and awkward names, half of them by plan, and runs each again without its sold rows. A
-  third compares the files for 2,000 apartments in 20 plans with the pattern that they came from.
+  discounts and awkward names, half of them by plan, and runs each again without its sold rows, and
+  with some premiums fixed. A third compares the files for 2,000 apartments in 20 plans with the
+  pattern that they came from.
 - That the pattern is the right one. The search isn't sure to find the simplest tables, so it's
   tested on towers that were generated from known ones, and its costs against those in NOTES.md.
   By plan it can miss the pattern if there are 15 or more scattered features, and each plan has
   just one apartment on a floor.
 - That every shared amount is used by some plan, which plan keeps it in a tie, and that each set of
   bands starts at 0 and spans just the floors that use it.
-- That the order of the rows doesn't matter, and that whole prices give whole amounts.
-- The report, including which features it calls inseparable, which prices typing errors, which
-  columns unused and which contract prices missing.
+- That the order of the rows or the `--premium`s doesn't matter, and that whole prices give whole
+  amounts.
+- Which ways of writing an AMOUNT are accepted, and the message and exit code for a bad `--premium`.
+- The report, including which features it calls inseparable or fixed, which prices typing errors,
+  which columns unused and which contract prices missing.
 - That nothing is replaced without `--replace`, and that a crash, a full disk or a second run leaves
   the old results or the new ones.
-- That it doesn't panic. The search's indexes and sums are checked as it runs.
+- That it doesn't panic. The search's indexes and sums are checked as it runs. They would overflow,
+  and nothing would be saved, if one apartment had many thousands of premiums fixed at trillions.
