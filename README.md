@@ -144,20 +144,21 @@ many prices disagree with would hide the pattern. So it takes two to four times 
 
 ## What's proved
 These hold for every list that's accepted, in each run that finishes, with `--by-plan` and
-`--premium` or without.
+`--premium` or without. None of them says that the pattern is the right one: tables with wrong
+amounts and many overrides would meet them too.
 
-**The saved files.** src/sales_system.stet describes how a sales system reads the CSV text and adds
-up a price, apart from the code that writes it. By that description:
+**The saved files.** These go by src/sales_system.stet, a separate description of how a sales system
+reads the files and adds up a price.
 - The tables and overrides give every apartment exactly its listed price, to the cent.
 - For any one plan, no floor is in two bands and no feature is in two rows of the premiums.
-- Every sold apartment has an override at its contract price, with the reason `sold`. One that's for
-  sale has an override only if the tables miss its price.
+- Every sold apartment has an override with the reason `sold`, at its contract price, or at its list
+  price if no contract price was read. One that's for sale has an override only if the tables miss
+  its price.
 - The feature in each `--premium` has a row, at exactly the amount that was typed, and no plan has a
   row of its own for it.
 
-This proof runs from the options and the apartments as they were read to the text that's handed over
-to be saved. Ignoring the case and spacing of a `--premium`'s feature is only tested.
-The files' headings, the order of their rows, and putting that text on the disk, are only tested.
+The files' headings, the order of their rows, and putting them on the disk are only tested. So is
+ignoring the case and spacing of a `--premium`'s feature.
 
 **The tables.**
 - They have the plan of every apartment for sale, and its floor is in the bands that its plan gets.
@@ -169,7 +170,10 @@ The files' headings, the order of their rows, and putting that text on the disk,
   same tables from the same options, whatever their sold rows hold. A bad sold row can still have a
   list refused.
 
-**The rows.**
+These are proved of the step that finds the tables. That the command passes `--by-plan` on to that
+step, and saves its tables unchanged, is only tested.
+
+**The price list's rows.**
 - Each row is one apartment, with that row's unit, floor and plan.
 - It's sold exactly when its status or sold cell says so, or it has a contract price. No column that
   is recognized as one of those three is overlooked.
@@ -180,6 +184,9 @@ The files' headings, the order of their rows, and putting that text on the disk,
 The proofs about rows start once the text has been split into cells. Splitting it, skipping blank
 rows, recognizing a heading, ignoring a word's case and spacing, turning `$650,000` into a sign and
 an amount, and reading which features a row has are only tested. So is that a good list is accepted.
+
+A column whose heading isn't recognized, such as `Sale Status` or `Contract Price (USD)`, isn't read.
+Its sales or contract prices are then missed, so check the report's line about unused columns.
 
 **Other files.** The only thing that a run writes is the results, and only after it has accepted the
 price list and checked that it isn't in their folder. It replaces a folder only if it saw just the
@@ -194,8 +201,9 @@ puts there in between is lost.
   pattern that they came from.
 - That the pattern is the right one. The search isn't sure to find the simplest tables, so it's
   tested on towers that were generated from known ones, and its costs against those in NOTES.md.
-  By plan it can miss the pattern if there are 15 or more scattered features, and each plan has
-  just one apartment on a floor.
+  A few odd prices can hide the pattern in a small list with many scattered features, such as 24
+  apartments with 10, and the report may not warn of it (see REVIEWS.md). By plan it can also miss
+  the pattern with 15 or more such features, if each plan has just one apartment on a floor.
 - That every shared amount is used by some plan, which plan keeps it in a tie, and that each set of
   bands starts at 0 and spans just the floors that use it.
 - That the order of the rows or the `--premium`s doesn't matter, and that whole prices give whole
