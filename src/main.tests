@@ -888,3 +888,37 @@ test "a refused --premium leaves the earlier results in place" with scenarios {
     expect read_file("o/feature_premiums.csv") == "features,premium\ncorner; sea,30000\n"
   })
 }
+
+test "contract prices under an unfamiliar heading are refused" with scenarios {
+  list = """
+    unit,floor,plan,price,status,Contract Price (USD)
+    101,1,A,500000,available,
+    102,1,A,500000,available,
+    103,1,A,500000,sold,450000
+    """
+
+  with_tool(() => {
+    expect_refusal(
+      list,
+      "the column \"Contract Price (USD)\" isn't used, but may hold contract prices: "
+        + "if it does, rename it to \"contract price\", and otherwise remove it",
+    )
+  })
+}
+
+test "sales under an unfamiliar heading are refused" with scenarios {
+  list = """
+    unit,floor,plan,price,Sale Status,Contract Price
+    101,1,A,500000,Available,
+    102,1,A,450000,Sold,
+    103,1,A,450000,Sold,
+    """
+
+  with_tool(() => {
+    expect_refusal(
+      list,
+      "the column \"Sale Status\" isn't used, but may say what's sold: "
+        + "if it does, rename it to \"status\", and otherwise remove it",
+    )
+  })
+}
