@@ -27,6 +27,11 @@ pub spec fn Columns.has_plain_headings(self) -> Bool {
   every column in @feature_columns { not column.1.bytes.has(';') }
 }
 
+pub spec fn Columns.reads(self, position: Int) -> Bool {
+  (any role: Role { @by_role.get(role) == position })
+    or any column in @feature_columns { column.0 == position }
+}
+
 spec fn Columns.has_distinct_headings(self) -> Bool {
   every i, column in @feature_columns {
     every j in 0..i { @feature_columns[j].1 != column.1 }

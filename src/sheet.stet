@@ -31,6 +31,10 @@ pub fn parse(text: Str, feature_headings: [Text] = []) -> Sheet {
       and identical(result.list, parse_rows(all[1..], all[0].1.size, result.columns))
   }
 
+  claim if succeeds {
+    filled_rows(text) returns all and overlooks_no_sale(all, result.columns)
+  }
+
   rows = filled_rows(text) catch e { fail Unreadable { problems: ["{e}"] } }
   (_, header) = rows.first() else fail Unreadable { problems: ["it's empty"] }
   found = columns.find(header, feature_headings)
@@ -38,6 +42,22 @@ pub fn parse(text: Str, feature_headings: [Text] = []) -> Sheet {
   unused_columns = found.ignored.filter_map(position => column_name(rows, position))
   missing_contracts = units_missing_contracts(rows[1..], found, list)
   Sheet { list, columns: found, unused_columns, missing_contracts }
+}
+
+// If a column isn't read but looks like a record of sales, another has that job.
+spec fn overlooks_no_sale(rows: [Row], found: Columns) -> Bool {
+  every position, written in rows[0].1 {
+    heading = normalized(written)
+    may_hold_contracts = heading.contains("price")
+      and (heading.contains("contract") or heading.contains("sold") or heading.contains("sale"))
+    may_mark_sales = any row in rows {
+      row.1.get(position) is some(cell) and normalized(cell) == "sold"
+    }
+
+    found.reads(position)
+      or ((not may_hold_contracts or found.by_role.has(:contract))
+        and (not may_mark_sales or found.by_role.has(:status) or found.by_role.has(:sold)))
+  }
 }
 
 fn units_missing_contracts(rows: [Row], found: Columns, list: PriceList) -> List<Text> {

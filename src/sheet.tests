@@ -368,3 +368,47 @@ test "a bad price asks for a contract price exactly if the row is sold and has n
   expect problems.size == 1 and problems[0].contains("isn't an amount")
   expect problems[0].contains("needs its contract price") == (sold and contract != "TBC")
 }
+
+// Renames the columns as a refusal says to, and reads the list again.
+fn read_as_advised(headings: [Text], rows: Str) -> PriceList {
+  var renamed = copy headings
+  for problem in problems_in("{headings.join(",")}\n{rows}") {
+    [_, column, _, advice, _] = problem.split('"').list() else panic("it names two headings")
+    renamed[headings.find(column) else panic("it names a column")] = advice
+  }
+
+  parse("{renamed.join(",")}\n{rows}").list
+}
+
+test "whatever the headings, a sale is kept, or the refusal says how to keep it" (
+  deals: List<Deal>,
+) {
+  status = each("status", "Sale Status", "STATE", "Status (January)")
+  contract = each("sold price", "Contract Price (USD)", "PRICE_WHEN_SOLD", "Saleprice")
+  sold = each("sold", " SOLD\u{a0}")
+  var rows = ""
+  for index, deal in deals {
+    sold_for = deal.sold_for.map(price => money.plain(price)) else ""
+    rows.add(
+      "{if deal.has_status { sold } else { "" }},{index},1,A,{money.plain(deal.listed)},{sold_for}\n"
+    )
+  }
+
+  if deals.is_empty() { return }
+  list = read_as_advised([status, "unit", "floor", "plan", "price", contract], rows)
+  expect list.values().map(each => (each.price, each.is_sold)) == deals.map(deal => {
+    (deal.sold_for else deal.listed, deal.has_status or deal.sold_for is not none)
+  })
+}
+
+test "an unused column is accepted if it doesn't look like sales, or another column has them" {
+  (headings, cells) = each(
+    ("Contract Date,Sold By", "2026-11-03,sold by Ann"),
+    ("Price per m2,For Sale", "9000,unsold"),
+    ("sold price,Contract Price (EUR)", ",450"),
+    ("{each("availability", "sold")},Notes", ",sold"),
+  )
+
+  expect parse("unit,floor,plan,price,{headings}\n1,1,A,500,{cells}").list["1"]
+    == Apartment { floor: 1, plan: "A", price: 500 }
+}
