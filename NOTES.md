@@ -72,6 +72,8 @@
 - Cells are separated by commas, semicolons, tabs or bars, and the row of headings decides which.
 - A list with any bad row, even a sold one, is refused whole, and every bad row is named. But a
   stray quote or carriage return stops the reading, so then only that line is named.
+- Each unused column that looks like a record of sales is named before any bad rows. It isn't
+  looked for until the other headings are right, since a lone `Sale Price` may be the list price.
 - A price is above 0 and at most ten trillion. A decimal comma is refused.
 - A currency sign is dropped. If signs differ, the refusal names the first and the first that
   differs from it, each with its line, after any bad rows.

@@ -31,6 +31,16 @@ refused, and so are two feature columns with one heading.
 A sold apartment with no contract price keeps its list price. If the list has a contract price
 column, the report names each such unit.
 
+So that a sale isn't lost under an unfamiliar heading, a list is refused, and told what to rename the
+column to, if either of these is true. Case doesn't matter.
+- It has no contract price column, and an unused column's heading contains `price` and also
+  `contract`, `sold` or `sale`, as `Contract Price (USD)` does.
+- It has no status or sold column, and an unused column has a cell that's just `sold`.
+
+That's the rule's limit. A sale is still missed under a heading such as `Agreed Price`, if an unused
+column only says `closed` or `yes`, or if the list has a recognized column that doesn't record it.
+A column that's named by `--feature` counts as used. So check the report's line about unused columns.
+
 A list whose prices have different currency signs is refused. A price with no sign goes with any,
 and only the price that's used for a row counts, whether it's sold or not.
 
@@ -180,13 +190,11 @@ step, and saves its tables unchanged, is only tested.
 - Its price is read from its contract price if it has one, and otherwise from its price.
 - No two of the prices that are read have different currency signs.
 - No two feature columns have the same heading.
+- No unused column looks like the list's only record of sales, by the rule under "The price list".
 
 The proofs about rows start once the text has been split into cells. Splitting it, skipping blank
 rows, recognizing a heading, ignoring a word's case and spacing, turning `$650,000` into a sign and
 an amount, and reading which features a row has are only tested. So is that a good list is accepted.
-
-A column whose heading isn't recognized, such as `Sale Status` or `Contract Price (USD)`, isn't read.
-Its sales or contract prices are then missed, so check the report's line about unused columns.
 
 **Other files.** The only thing that a run writes is the results, and only after it has accepted the
 price list and checked that it isn't in their folder. It replaces a folder only if it saw just the

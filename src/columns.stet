@@ -32,6 +32,10 @@ pub spec fn Columns.reads(self, position: Int) -> Bool {
     or any column in @feature_columns { column.0 == position }
 }
 
+pub spec fn Columns.accounts_for(self, width: Int) -> Bool {
+  every position in 0..width { @reads(position) or @ignored.has(position) }
+}
+
 spec fn Columns.has_distinct_headings(self) -> Bool {
   every i, column in @feature_columns {
     every j in 0..i { @feature_columns[j].1 != column.1 }
@@ -49,6 +53,8 @@ pub fn find(header: [Text], feature_headings: [Text]) -> Columns {
 
   // Two feature columns with one heading would be merged.
   claim if succeeds { result.has_distinct_headings() }
+
+  claim if succeeds { result.accounts_for(header.size) }
 
   // A role's column has one of that role's headings.
   claim if succeeds {
@@ -72,6 +78,7 @@ pub fn find(header: [Text], feature_headings: [Text]) -> Columns {
   for position, written in header {
     invariant not problems.is_empty() or columns.has_plain_headings()
     invariant not problems.is_empty() or columns.has_distinct_headings()
+    invariant not problems.is_empty() or columns.accounts_for(position)
 
     invariant not problems.is_empty() or every at in 0..position {
       if role_of(normalized(header[at])) is some(role) and role is :status | :sold | :contract {

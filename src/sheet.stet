@@ -29,6 +29,7 @@ pub fn parse(text: Str, feature_headings: [Text] = []) -> Sheet {
       and all.size > 0
       and identical(result.columns, columns.find(all[0].1, feature_headings))
       and identical(result.list, parse_rows(all[1..], all[0].1.size, result.columns))
+      and ignores_sold_rows(all[1..], all[0].1.size, result.columns, result.list)
   }
 
   claim if succeeds {
@@ -38,27 +39,71 @@ pub fn parse(text: Str, feature_headings: [Text] = []) -> Sheet {
   rows = filled_rows(text) catch e { fail Unreadable { problems: ["{e}"] } }
   (_, header) = rows.first() else fail Unreadable { problems: ["it's empty"] }
   found = columns.find(header, feature_headings)
-  list = parse_rows(rows[1..], header.size, found)
+  problems = overlooked_sales(rows, found)
+  list = parse_rows(rows[1..], header.size, found) catch e {
+    fail Unreadable { problems: problems + e.problems }
+  }
+
+  if not problems.is_empty() { fail Unreadable { problems } }
   unused_columns = found.ignored.filter_map(position => column_name(rows, position))
   missing_contracts = units_missing_contracts(rows[1..], found, list)
   Sheet { list, columns: found, unused_columns, missing_contracts }
 }
 
-// If a column isn't read but looks like a record of sales, another has that job.
+// Each column is read, or doesn't look like the only record of sales.
 spec fn overlooks_no_sale(rows: [Row], found: Columns) -> Bool {
-  every position, written in rows[0].1 {
-    heading = normalized(written)
-    may_hold_contracts = heading.contains("price")
-      and (heading.contains("contract") or heading.contains("sold") or heading.contains("sale"))
-    may_mark_sales = any row in rows {
-      row.1.get(position) is some(cell) and normalized(cell) == "sold"
-    }
-
-    found.reads(position)
-      or ((not may_hold_contracts or found.by_role.has(:contract))
-        and (not may_mark_sales or found.by_role.has(:status) or found.by_role.has(:sold)))
+  every position in 0..rows[0].1.size {
+    found.reads(position) or not may_hide_sales(rows, found, position)
   }
 }
+
+spec fn may_hide_sales(rows: [Row], found: Columns, position: Int) -> Bool {
+  heading = normalized(rows[0].1[position])
+  may_hold_contracts = heading.contains("price")
+    and (heading.contains("contract") or heading.contains("sold") or heading.contains("sale"))
+  may_mark_sales = any row in rows {
+    row.1.get(position) is some(cell) and normalized(cell) == "sold"
+  }
+
+  (may_hold_contracts and not found.by_role.has(:contract))
+    or (may_mark_sales and not found.by_role.has(:status) and not found.by_role.has(:sold))
+}
+
+// Names each unused column that may hold the only record of a sale or a contract price.
+fn overlooked_sales(rows: [Row], found: Columns) -> List<Text> {
+  claim result.is_empty()
+    == every position in found.ignored { not may_hide_sales(rows, found, position) }
+
+  has_status = found.by_role.has(:status) or found.by_role.has(:sold)
+  var problems = List<Text>()
+  for done, position in found.ignored {
+    invariant problems.is_empty()
+      == every earlier in found.ignored[..done] { not may_hide_sales(rows, found, earlier) }
+
+    written = rows[0].1[position]
+    if not found.by_role.has(:contract) and suggests_contract_prices(normalized(written)) {
+      problems.push(advice(position, written, "hold contract prices", "contract price"))
+    }
+
+    if not has_status
+        and rows.any(((_, row)) => row.get(position) is some(cell) and normalized(cell) == "sold") {
+      problems.push(advice(position, written, "say what's sold", "status"))
+    }
+  }
+
+  problems
+}
+
+fn suggests_contract_prices(heading: Str) -> Bool {
+  heading.contains("price") and ["contract", "sold", "sale"].any(word => heading.contains(word))
+}
+
+fn advice(position: Int, written: Str, job: Str, heading: Str) -> Text {
+  column = if written.is_blank() { unheaded(position) } else { "the column \"{written}\"" }
+  "{column} isn't used, but may {job}: if it does, rename it to \"{heading}\", and otherwise remove it"
+}
+
+fn unheaded(position: Int) -> Text { "column {position + 1} (no heading)" }
 
 fn units_missing_contracts(rows: [Row], found: Columns, list: PriceList) -> List<Text> {
   var units = List<Text>()
@@ -75,7 +120,7 @@ fn units_missing_contracts(rows: [Row], found: Columns, list: PriceList) -> List
 fn column_name(rows: [Row], position: Int) -> Text? {
   cells = rows.map(((_, row)) => row[position])
   if cells.all(cell => cell.is_blank()) { return none }
-  if cells[0].is_blank() { "column {position + 1} (no heading)" } else { cells[0] }
+  if cells[0].is_blank() { unheaded(position) } else { cells[0] }
 }
 
 fn parse_rows(rows: [Row], width: Int, found: Columns) -> PriceList {
@@ -98,15 +143,7 @@ fn parse_rows(rows: [Row], width: Int, found: Columns) -> PriceList {
 
   claim if succeeds { is_in_one_currency(rows, found) }
 
-  // The rows for sale are read as they would be by themselves.
-  claim if succeeds {
-    unsold = rows_for_sale(rows, width, found)
-    flags = find_flag_columns(unsold, found)
-    offered = result.values().filter(each => not each.is_sold)
-    offered.size == unsold.size and every i, cells in unsold {
-      identical(apartment_in(cells, width, found, flags), some(offered[i]))
-    }
-  }
+  claim if succeeds { ignores_sold_rows(rows, width, found, result) }
 
   for_sale = rows_for_sale(rows, width, found)
   flag_columns = find_flag_columns(for_sale, found)

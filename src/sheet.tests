@@ -412,3 +412,13 @@ test "an unused column is accepted if it doesn't look like sales, or another col
   expect parse("unit,floor,plan,price,{headings}\n1,1,A,500,{cells}").list["1"]
     == Apartment { floor: 1, plan: "A", price: 500 }
 }
+
+test "unread sales are named even with no heading, along with each other and any bad rows" {
+  expect problems_in("unit,floor,plan,price,,Sale Price\n1,1,A,500,Sold,450\n2,1") == [
+    "column 5 (no heading) isn't used, but may say what's sold: "
+      + "if it does, rename it to \"status\", and otherwise remove it",
+    "the column \"Sale Price\" isn't used, but may hold contract prices: "
+      + "if it does, rename it to \"contract price\", and otherwise remove it",
+    "line 3: it has 2 cells, but there are 6 headings",
+  ]
+}

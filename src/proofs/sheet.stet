@@ -47,3 +47,13 @@ spec fn count_for_sale(rows: [Row], count: Int, width: Int, found: Columns) -> I
 fn apartment_in(row: [Text], width: Int, found: Columns, flag_columns: Set<Int>) -> Apartment? {
   parse_row(row, width, found, flag_columns).1 catch _ { none }
 }
+
+// The rows for sale are read as they would be by themselves.
+spec fn ignores_sold_rows(rows: [Row], width: Int, found: Columns, list: PriceList) -> Bool {
+  unsold = rows_for_sale(rows, width, found)
+  flags = find_flag_columns(unsold, found)
+  offered = list.values().filter(each => not each.is_sold)
+  offered.size == unsold.size and every i, cells in unsold {
+    identical(apartment_in(cells, width, found, flags), some(offered[i]))
+  }
+}
