@@ -922,3 +922,34 @@ test "sales under an unfamiliar heading are refused" with scenarios {
     )
   })
 }
+
+test "a contract price that can't be read is called a contract price" with scenarios {
+  list = """
+    unit,floor,plan,price,status,Contract Price
+    101,1,A,500000,available,
+    102,1,A,500000,available,-
+    103,1,A,500000,sold,450000
+    """
+
+  with_tool(() => {
+    expect_refusal(
+      list,
+      "line 3: the contract price \"-\" isn't an amount like 650000 or 650,000.50, above 0 and up to "
+        + "10,000,000,000,000",
+    )
+  })
+}
+
+test "--feature status is a wrong command" with scenarios {
+  list = """
+    unit,floor,plan,price,status
+    101,1,A,500000,available
+    102,1,A,500000,sold
+    """
+
+  with_tool(() => {
+    expect run_on(list, "--feature status")
+      == refusal(2, "--feature status: that column says what's sold, so it can't be a feature")
+    expect read_file("o/overrides.csv") is none
+  })
+}
