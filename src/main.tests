@@ -953,3 +953,18 @@ test "--feature status is a wrong command" with scenarios {
     expect read_file("o/overrides.csv") is none
   })
 }
+
+test "a --feature that no list could satisfy is a wrong command, whatever the list holds"
+    with scenarios {
+  heading = each("Status", "availability", "SOLD", "Contract_Price", "sold_price")
+  list = each("unit,floor,plan,price,deck,{heading}\n1,1,A,500,,", other_tower, "not a list")
+  with_tool(() => {
+    expect run_on(list, "--feature deck --feature {heading}")
+      == refusal(2, "--feature {heading}: that column says what's sold, so it can't be a feature")
+    expect read_file("o/overrides.csv") is none
+
+    // Here it's the list that lacks something.
+    expect run_on(other_tower, "--feature deck")
+      == refusal(1, "list.csv: there's no column for the feature \"deck\"")
+  })
+}

@@ -422,3 +422,18 @@ test "unread sales are named even with no heading, along with each other and any
     "line 3: it has 2 cells, but there are 6 headings",
   ]
 }
+
+test "a cell that can't be read is blamed under its own column's name" {
+  headings: List<Text> = ["floor", "price", "status", "sold", "contract price"]
+  var cells: List<Text> = each(
+    ["1", "500", "available", "no", ""],
+    ["1", "500", "sold", "yes", ""],
+    ["1", "500", "", "", ""],
+  )
+
+  spoiled = each(0..headings.size)
+  cells[spoiled] = each("?", "TBC", "1.2.3")
+  problems = problems_in("unit,plan,{headings.join(",")}\n1,A,{cells.join(",")}")
+  expect problems.size == 1 and problems[0].starts_with("line 2: the {headings[spoiled]} ")
+  expect problems[0].contains("\"{cells[spoiled]}\"")
+}
