@@ -91,8 +91,8 @@
   (or y, n, x, true, false, 1, 0, none, n/a or -). But it isn't one if some of them have N, but not
   all, and none has a word for yes. In any other feature column each value is a kind, as in
   `view: sea` or `view: n`.
-- `--feature` can't name the status, sold or contract price column. Giving the same one twice is
-  fine.
+- A `--feature` with any heading of the status, sold or contract price column is a wrong command,
+  and is refused before the list is read. Giving the same `--feature` twice is fine.
 - The feature in a `--premium` is read as one in the list is, so underscores and extra spaces don't
   matter either. It's one feature's name, and not a row's, such as `corner + wrap`.
 - Only the first `--premium` that can't be used is named. A bad amount, or two amounts for one

@@ -87,15 +87,9 @@ pub fn find(header: [Text], feature_headings: [Text]) -> Columns {
     }
 
     heading = normalized(written)
-    if wanted.has(heading) or heading == "view" {
+    if (wanted.has(heading) or heading == "view") and can_be_feature(written) {
       if heading.is_empty() or heading.has(';') {
         problems.push("a feature's heading can't be blank or have a semicolon: \"{written}\"")
-      }
-
-      // Without this column, sold apartments would count as for sale, or lose their contract
-      // prices.
-      if role_of(heading) is some(:status | :sold | :contract) {
-        problems.push("the column \"{written}\" says what's sold, so it can't be a feature")
       }
 
       if columns.feature_columns.first_where(column => column.1 == heading) is some((other, _)) {
@@ -130,6 +124,12 @@ pub fn find(header: [Text], feature_headings: [Text]) -> Columns {
 
   if not problems.is_empty() { fail Unreadable { problems } }
   columns
+}
+
+// Without a column that says what's sold, sold apartments would count as for sale, or lose their
+// contract prices.
+pub fn can_be_feature(heading: Str) -> Bool {
+  role_of(normalized(heading)) is not some(:status | :sold | :contract)
 }
 
 pub fn has_required_headings(header: [Text]) -> Bool {

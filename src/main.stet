@@ -61,6 +61,13 @@ fn complain(exit_code: u8, message: Str) -> u8 {
 
 fn main() -> u8 {
   options = cli.read<Options>("premiums") catch e { return cli.report(e) }
+  if options.features.first_where(heading => not columns.can_be_feature(heading)) is some(heading) {
+    return complain(
+      bad_command,
+      "--feature {heading}: that column says what's sold, so it can't be a feature",
+    )
+  }
+
   fixed = fixed_premiums.parse(options.premiums) catch e { return complain(bad_command, e.problem) }
   bytes = io.read(options.list.path()) catch e { return complain(bad_command, "{e}") }
   text = bytes.utf8()

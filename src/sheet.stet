@@ -330,11 +330,13 @@ fn price_cell(row: [Text], found: Columns) -> Str {
 
 fn price_problem(row: [Text], found: Columns) -> Text {
   cell = price_cell(row, found)
-  problem = "the price \"{cell}\" isn't an amount like 650000 or 650,000.50, above 0 and up to "
+  has_contract = not found.cell(row, :contract).is_empty()
+  column = if has_contract { "contract price" } else { "price" }
+  problem = "the {column} \"{cell}\" isn't an amount like 650000 or 650,000.50, above 0 and up to "
     + money.pretty(money.max_price)
 
   // A row whose status is unclear is refused for that once its price is mended.
-  needs_contract = found.cell(row, :contract).is_empty() and (is_sold(row, found) catch _ { false })
+  needs_contract = not has_contract and (is_sold(row, found) catch _ { false })
   if needs_contract { "{problem}; a sold apartment needs its contract price" } else { problem }
 }
 

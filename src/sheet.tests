@@ -98,7 +98,7 @@ test "each word for a sale is understood, and a doubtful cell is refused" {
 test "a column that says what's sold can't be taken for a feature" {
   heading = each("Status", "availability", "Sold", "Contract_Price")
   expect problems_in("unit,floor,plan,price,{heading}\n1,1,A,500,", [heading])
-    == ["the column \"{heading}\" says what's sold, so it can't be a feature"]
+    == ["there's no column for the feature \"{normalized(heading)}\""]
   expect parse("unit,floor,plan,price,type\n1,1,A,500,loft", ["type"]).list["1"].features
     == ["type: loft"]
 }
@@ -278,7 +278,7 @@ test "what an apartment sold for is its price, and takes it off sale, under eith
   expect parse(text).list.values().map(each => (each.price, each.is_sold))
     == deals.map(deal => (deal.sold_for else deal.listed, deal.sold_for is not none))
   expect problems_in(text, [heading])
-    == ["the column \"{heading}\" says what's sold, so it can't be a feature"]
+    == ["there's no column for the feature \"{normalized(heading)}\""]
 }
 
 table Word   | text: Str | means: Str {
