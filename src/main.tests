@@ -738,6 +738,7 @@ const parking = """
 test "a fixed premium stays, even where another would fit more prices" with scenarios {
   report = """
     8 apartments: 6 priced by the tables, 2 exceptions, 0 sold at contract prices.
+    Without --premium: 1 exception.
 
     Base prices
       Plan     Base     Fit
@@ -822,6 +823,7 @@ test "by plan, every plan pays a fixed premium" with scenarios {
   report = """
     15 apartments: 13 priced by the tables, 2 exceptions, 0 sold at contract prices.
     Without --by-plan: 4 exceptions.
+    Without --premium: 0 exceptions.
 
     Base prices
       Plan     Base     Fit
@@ -966,5 +968,18 @@ test "a --feature that no list could satisfy is a wrong command, whatever the li
     // Here it's the list that lacks something.
     expect run_on(other_tower, "--feature deck")
       == refusal(1, "list.csv: there's no column for the feature \"deck\"")
+  })
+}
+
+const readme_tower: [u8] = embed "../examples/tower.csv"
+
+test "a mistyped --premium is shown up by the exceptions that it adds" with scenarios {
+  with_tool(() => {
+    write_file("tower.csv", readme_tower)
+    expect run_command("tower.csv --premium sea_view=450000").stdout.starts_with(
+      "45 apartments: 30 priced by the tables, 10 exceptions, 5 sold at contract prices.\n"
+        + "Without --premium: 3 exceptions.\n"
+    )
+    expect not run_command("tower.csv --premium sea_view=45000").stdout.contains("Without")
   })
 }
