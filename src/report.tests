@@ -238,3 +238,35 @@ test "a fixed premium's row says so, and still says if it's inseparable" {
 
     """
 }
+
+test "the exceptions without --premium are given exactly if there would be fewer" {
+  shape = Shape {
+    floors: 8,
+    stacks: 4,
+    plans: 2,
+    stack_features: 1,
+    scattered_features: 2,
+    percent_odd: 10,
+    percent_sold: 10,
+    percent_own_premiums: 30,
+  }
+
+  tower = towers.build(shape, each(0..8))
+  is_by_plan = each(false, true)
+  extra = tower.tables.extras[1]
+  fixed = [towers.fix(extra.features[0], extra.premium.units / 100 * each(0, 1, 10))]
+  with_premium = infer.recast(tower.list, is_by_plan, fixed)
+  without = infer.recast(tower.list, is_by_plan)
+  count = exceptions.find(tower.list, without).size
+
+  parsed = Sheet { ..sheet.parse("unit,floor,plan,price\n1,1,A,5"), list: tower.list }
+  report = write(parsed, with_premium)
+  if count < exceptions.find(tower.list, with_premium).size {
+    expect report.lines()[1 + Int(is_by_plan)]
+      == "Without --premium: {count.with_noun("exception", "exceptions")}."
+  } else {
+    expect not report.contains("Without --premium")
+  }
+
+  expect not write(parsed, without).contains("Without --premium")
+}
