@@ -136,6 +136,13 @@ amounts are found around it. Inseparable features share a row, so `corner=20000`
 premium for corner and wrap balcony together. With `--by-plan`, every plan pays the fixed amount,
 and the count "Without --by-plan" uses it too. "Worth checking" takes a fixed amount as known.
 
+If the same command with no `--premium` would leave fewer exceptions, the report says how many, so
+that a mistyped amount shows:
+
+    $ tmp/main examples/tower.csv --premium "sea view=450000"
+    45 apartments: 30 priced by the tables, 10 exceptions, 5 sold at contract prices.
+    Without --premium: 3 exceptions.
+
 It's a wrong command, and nothing is saved, if an amount is bad, if no apartment for sale has the
 feature, or if a feature or a row is given two different amounts. The same amount twice is fine.
 
@@ -176,6 +183,8 @@ ignoring the case and spacing of a `--premium`'s feature.
   is. Two share a row exactly when the same apartments for sale have them.
 - Without `--by-plan`, no plan has an amount of its own. With it, the tables either miss fewer
   prices for sale than those without, or are the very same.
+- The count for "Without --premium" is the number of prices for sale that the tables miss with
+  nothing fixed. When it's printed is only tested.
 - Two spreadsheets with the same headings, and the same rows for sale in the same order, get the
   same tables from the same options, whatever their sold rows hold. A bad sold row can still have a
   list refused.

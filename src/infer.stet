@@ -41,12 +41,13 @@ pub fn recast(list: PriceList, is_by_plan: Bool = false, fixed: [Fixed] = []) ->
   claim (result.exceptions_if_shared is not none) == is_by_plan
   claim is_by_plan or result.tables.is_all_shared()
   claim identical(
-    (result.tables, result.exceptions_if_shared),
+    (result.tables, result.exceptions_if_shared, result.exceptions_if_unfixed),
     choose_tables(apartments.for_sale(list), is_by_plan, fixed),
   )
 
-  (chosen, exceptions_if_shared) = choose_tables(apartments.for_sale(list), is_by_plan, fixed)
-  Pricing { ..pricing.with_overrides(chosen, list), exceptions_if_shared }
+  (chosen, exceptions_if_shared, exceptions_if_unfixed) =
+    choose_tables(apartments.for_sale(list), is_by_plan, fixed)
+  Pricing { ..pricing.with_overrides(chosen, list), exceptions_if_shared, exceptions_if_unfixed }
 }
 
 // Two lists that differ only in their sold apartments get the same tables.
@@ -78,49 +79,59 @@ pub proof fn by_plan_is_better_or_the_same(list: PriceList, fixed: [Fixed]) {
   }
 }
 
-// Returns the tables and, by plan, the number of exceptions that shared amounts alone would leave.
-fn choose_tables(for_sale: [Apartment], is_by_plan: Bool, fixed: [Fixed]) -> (Tables, Int?) {
+// The report's count for a run without --premium is the one that such a run gets.
+pub proof fn count_without_fixed_is_true(list: PriceList, is_by_plan: Bool, fixed: [Fixed]) {
+  spec for_sale = list.values().filter(each => not each.is_sold)
+  claim if recast(list, is_by_plan, fixed) returns with_fixed {
+    if recast(list, is_by_plan, []) returns without {
+      with_fixed.exceptions_if_unfixed == without.tables.miss_count(for_sale)
+    }
+  }
+}
+
+// Returns the tables, the number of exceptions that shared amounts alone would leave if it's by
+// plan, and the number that there would be with nothing fixed.
+fn choose_tables(for_sale: [Apartment], is_by_plan: Bool, fixed: [Fixed]) -> (Tables, Int?, Int?) {
   claim features.is_grouping(for_sale, result.0.extras.map(extra => extra.features))
   claim every apartment in for_sale { result.0.covers(apartment) }
   claim if are_usable(fixed, for_sale) { are_kept(fixed, result.0.extras) }
   claim (result.1 is not none) == is_by_plan
   claim is_by_plan or result.0.is_all_shared()
 
-  shared = find_tables(for_sale, fixed)
-  if is_by_plan {
-    (better_by_plan(for_sale, fixed, shared), shared.misses(for_sale))
+  // A fixed premium that many prices disagree with misleads the estimates. So each search with
+  // fixed premiums also goes on from the tables that the list gets by itself.
+  unfixed = find_tables(for_sale, [], [])
+  shared = if fixed.is_empty() { unfixed } else { find_tables(for_sale, fixed, [unfixed]) }
+  if not is_by_plan { return (shared, none, unfixed.misses(for_sale)) }
+
+  own_unfixed = find_by_plan(for_sale, [], [unfixed])
+  own = if fixed.is_empty() {
+    own_unfixed
   } else {
-    (shared, none)
-  }
-}
-
-fn better_by_plan(for_sale: [Apartment], fixed: [Fixed], shared: Tables) -> Tables {
-  spec is_complete = features.is_grouping(for_sale, result.extras.map(extra => extra.features))
-    and (not are_usable(fixed, for_sale) or are_kept(fixed, result.extras))
-    and every apartment in for_sale { result.covers(apartment) }
-  claim identical(result, shared)
-    or (is_complete and result.miss_count(for_sale) < shared.miss_count(for_sale))
-
-  // As in find_tables, the tables with nothing fixed show the pattern best.
-  var starts: List<Tables> = [shared]
-  if not fixed.is_empty() {
-    starts.push(by_plan.simplest(Model.new(for_sale), [find_tables(for_sale, [])]))
+    find_by_plan(for_sale, fixed, [shared, own_unfixed])
   }
 
-  own = by_plan.simplest(Model.new(for_sale, fixed), starts)
-  if own.misses(for_sale) < shared.misses(for_sale) { own } else { shared }
+  (
+    if own.misses(for_sale) < shared.misses(for_sale) { own } else { shared },
+    shared.misses(for_sale),
+    min(own_unfixed.misses(for_sale), unfixed.misses(for_sale)),
+  )
 }
 
-fn find_tables(for_sale: [Apartment], fixed: [Fixed]) -> Tables {
+fn find_by_plan(for_sale: [Apartment], fixed: [Fixed], starts: [Tables]) -> Tables {
+  claim features.is_grouping(for_sale, result.extras.map(extra => extra.features))
+  claim every apartment in for_sale { result.covers(apartment) }
+  claim if are_usable(fixed, for_sale) { are_kept(fixed, result.extras) }
+
+  by_plan.simplest(Model.new(for_sale, fixed), starts)
+}
+
+fn find_tables(for_sale: [Apartment], fixed: [Fixed], drafts: [Tables]) -> Tables {
   claim features.is_grouping(for_sale, result.extras.map(extra => extra.features))
   claim every apartment in for_sale { result.covers(apartment) }
   claim if are_usable(fixed, for_sale) { are_kept(fixed, result.extras) }
   claim result.is_all_shared()
 
-  // A fixed premium that many prices disagree with misleads the estimates. So the search also goes
-  // on from the tables that the list gets by itself.
-  var drafts = List<Tables>()
-  if not fixed.is_empty() { drafts.push(simplest(Model.new(for_sale), [])) }
   simplest(Model.new(for_sale, fixed), drafts)
 }
 

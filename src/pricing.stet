@@ -8,6 +8,8 @@ pub data Pricing {
   overrides: Map<Text, Money>,
   // If plans were allowed their own amounts, this is how many exceptions there are without any.
   exceptions_if_shared: Int? = none,
+  // If the tables were inferred, this is how many exceptions there are with no premium fixed.
+  exceptions_if_unfixed: Int? = none,
 }
 
 // The price that the sales system would quote. An override replaces the whole price.

@@ -28,7 +28,7 @@ pub fn write(parsed: Sheet, pricing: Pricing) -> Text {
   evidence = Evidence { for_sale: apartments.for_sale(parsed.list), fitting: fitting.values() }
   odd = exceptions.find(parsed.list, pricing)
   sections = [
-    summary(parsed, evidence, pricing.exceptions_if_shared),
+    summary(parsed, evidence, pricing),
     base_section(pricing.tables, evidence),
     pricing.tables.band_sets().map(set => band_section(set, evidence.among(set.users))).join("\n"),
     feature_section(pricing.tables, evidence),
@@ -43,7 +43,7 @@ pub fn write(parsed: Sheet, pricing: Pricing) -> Text {
   sections.filter(section => not section.is_empty()).join("\n")
 }
 
-fn summary(parsed: Sheet, evidence: Evidence, exceptions_if_shared: Int?) -> Text {
+fn summary(parsed: Sheet, evidence: Evidence, pricing: Pricing) -> Text {
   fitting = evidence.fitting.size
   odd = evidence.for_sale.size - fitting
   sold = parsed.list.size - evidence.for_sale.size
@@ -52,8 +52,12 @@ fn summary(parsed: Sheet, evidence: Evidence, exceptions_if_shared: Int?) -> Tex
       + "{odd.with_noun("exception", "exceptions")}, {sold.with_commas()} sold at contract prices.",
   ]
 
-  if exceptions_if_shared is some(count) {
+  if pricing.exceptions_if_shared is some(count) {
     lines.push("Without --by-plan: {count.with_noun("exception", "exceptions")}.")
+  }
+
+  if pricing.exceptions_if_unfixed is some(count) and count < odd {
+    lines.push("Without --premium: {count.with_noun("exception", "exceptions")}.")
   }
 
   if evidence.for_sale.is_empty() {
