@@ -2,7 +2,8 @@ import ./bands { Bands }
 import ./exceptions
 import ./fixed_premiums { Fixed }
 import ./infer
-import ./towers { fix, list_of }
+import ./modular
+import ./towers { Shape, fix, list_of }
 
 fn doubts_about(rows: [Text], is_by_plan: Bool = false, fixed: [Fixed] = []) -> List<Text> {
   list = list_of(rows)
@@ -125,4 +126,107 @@ test "a misspelling of a fixed feature is still spotted" {
   rows = twice(twice(["1,A,,500", "1,A,sea view,530"]) + ["1,A,sea veiw,530"])
   expect doubts_about(rows, fixed: [fix("sea view", 30)])
     == ["The feature \"sea veiw\" may be a typing error for \"sea view\", which costs the same."]
+}
+
+// Each amount that isn't fixed, under the report's name for it, with which apartments pay it.
+fn payers(tables: Tables, fitting: [Apartment]) -> Map<Text, List<Bool>> {
+  var found = Map<Text, List<Bool>>()
+  for row in tables.premium_rows() {
+    if not row.extra.is_fixed {
+      found[row.name()] = fitting.map(each => row.applies_to(each))
+    }
+  }
+
+  for set in tables.band_sets() {
+    for band in set.bands.list[min(1, set.bands.list.size)..] {
+      found[set.users.label("floor band {band.name()}")] =
+        fitting.map(each => set.users.has(each.plan) and band.covers(each.floor))
+    }
+  }
+
+  for plan, _ in tables.bases {
+    found["plan {plan}"] = fitting.map(each => each.plan == plan)
+  }
+
+  found
+}
+
+// Whether moving just these amounts can raise the chosen prices by 1, and leave the others alone.
+fn can_raise(chosen: [Bool], names: [Text], paid: Map<Text, List<Bool>>) -> Bool {
+  equations = List.filled_by(chosen.size, index => Equation {
+    plus: List.filled_by(names.size, at => at).filter(at => paid[names[at]][index]),
+    target: modular.of(Int(chosen[index])),
+  })
+
+  var solver = Solver.new(names.size)
+  for equation in equations { solver.accept(equation) }
+  equations.all(equation => equation.shortfall(solver.values) == 0)
+}
+
+// Tries a new band at every floor, by solving for it afresh.
+fn expect_every_split_reported(list: PriceList, is_by_plan: Bool, fixed: [Fixed]) {
+  pricing = infer.recast(list, is_by_plan, fixed)
+  doubts = find(pricing.tables, exceptions.fitting(list, pricing))
+  fitting = exceptions.fitting(list, pricing).values()
+  paid = payers(pricing.tables, fitting)
+  bands = paid.keys().filter(name => name.starts_with("floor band"))
+  suspects = paid.keys().filter(name => {
+    doubts.any(doubt => doubt.starts_with("The amount for {name} may be a floor premium"))
+  })
+
+  var expected = List<Text>()
+  for set in pricing.tables.band_sets() {
+    floors = Set.of(fitting.filter(each => set.users.has(each.plan)).map(each => each.floor))
+    for floor in floors.keys().sorted() {
+      band = set.bands.list.first_where(each => each.covers(floor)) else panic("its price fits")
+      if not floors.any(lower => band.from <= lower < floor) { continue }
+      upper = fitting.map(each => set.users.has(each.plan) and floor <= each.floor <= band.to)
+      if not can_raise(upper, paid.keys(), paid) { continue }
+
+      ending =
+        " from a new band at {set.users.label("floor {floor}")}. Another split would fit too."
+      line = doubts.first_where(doubt => doubt.ends_with(ending)) else {
+        expect suspects.any(name => can_raise(upper, bands + [name], paid))
+        continue
+      }
+
+      // The amounts that it names are enough, and each of them has to move.
+      listed = line.trim_prefix("The list can't separate the amounts for ").trim_suffix(ending)
+      names = listed.split_text(", ").map(name => Text(name))
+      expect names == paid.keys().filter(name => names.has(name)) and can_raise(upper, names, paid)
+      expect not names.any(spare => can_raise(upper, names.filter(name => name != spare), paid))
+      expect not (names.filter(name => not bands.has(name)) is [only] and suspects.has(only))
+      expected.push(line)
+    }
+  }
+
+  expect doubts.filter(doubt => doubt.contains("a new band")) == expected
+}
+
+test "every band that could as well begin inside another is reported, with what would move" {
+  set_time_limit(120s)
+  is_by_plan = each(false, true)
+  shape = Shape {
+    floors: 8,
+    stacks: 3,
+    plans: 2,
+    stack_features: 4,
+    band_height: 4,
+    percent_odd: 5,
+    percent_sold: each(10, 50),
+    percent_own_bands: 50 * Int(is_by_plan),
+  }
+
+  list = towers.build(shape, each(0..40)).list
+  features = apartments.for_sale(list).flat_map(each => each.features)
+  fixed = features.first_items(each(0, 1)).map(name => fix(name, 20_000))
+  expect_every_split_reported(list, is_by_plan, fixed)
+}
+
+type Few = Int where 0 <= it < 4
+
+test "that holds for any small list" (rows: List<(Few, Few, Few, Few)>, is_by_plan: Bool) {
+  if rows.is_empty() { return }
+  list = list_of(rows.map(((floor, plan, view, price)) => "{floor},P{plan},v{view},{500 + price}"))
+  expect_every_split_reported(list, is_by_plan, [])
 }
