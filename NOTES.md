@@ -5,6 +5,9 @@
   premium (rule 5), and the ticket says that the feature's row has exactly the amount. So for now
   the amount is for the whole row, and isn't added to the other's. The same amount for both is
   fine, and two different amounts are a wrong command, since one row can't have both.
+- Should a new band be reported if it would move just one feature, whose premium is 0? The ticket
+  leaves out a lone feature, "which the report already says may be a floor premium", but the report
+  doesn't say that of a premium of 0. So for now the line is printed there, or nothing would warn.
 
 ## Rules that always hold
 1. The tables and overrides give every apartment exactly its listed price.
@@ -69,6 +72,9 @@
   bands don't reach.
 - A premium "may be a floor premium" if every apartment that fits on its floors has the feature.
   An apartment that uses another set of bands doesn't count as being on those floors.
+- A line about a new band also names any band whose amount would move, such as the one above. If
+  several sets of amounts could make up for it, it names one set with none to spare, and prefers
+  bases to features. Lines about plans' own bands go plan by plan, in the order of the base prices.
 - Cells are separated by commas, semicolons, tabs or bars, and the row of headings decides which.
 - A list with any bad row, even a sold one, is refused whole, and every bad row is named. But a
   stray quote or carriage return stops the reading, so then only that line is named.

@@ -64,7 +64,14 @@ The CSV files are what the sales system imports, so names are saved as they are.
 open them in a spreadsheet, which may run a name such as `=1+1` as a formula.
 
 The report also names amounts that the list can't separate, prices that nothing else confirms, and
-bands whose first or last floors have no price that fits.
+bands whose first or last floors have no price that fits. If a new band could start inside a band,
+with other amounts moved so that every price that fits still fits, it says so:
+
+    The list can't separate the amounts for view: city, view: sea from a new band at floor 4. Another split would fit too.
+
+Both parts of the band have a price that fits, and the floor is the upper part's lowest with one.
+Fixed premiums never move. The line is left out if it would name no plan and just one feature, which
+the report already says may be a floor premium.
 
 The folder's parent has to exist. `--replace` replaces a folder only if it holds these five files and
 nothing else. It swaps the whole folder, so nothing else may write to the folder during a save, and
@@ -227,7 +234,7 @@ puts there in between is lost.
   amounts.
 - Which ways of writing an AMOUNT are accepted, and the message and exit code for a bad `--premium`.
 - The report, including which features it calls inseparable or fixed, which prices typing errors,
-  which columns unused and which contract prices missing.
+  which columns unused, which contract prices missing and where a new band could start.
 - That nothing is replaced without `--replace`, and that a crash, a full disk or a second run leaves
   the old results or the new ones.
 - That it doesn't panic. The search's indexes and sums are checked as it runs. They would overflow,

@@ -2,8 +2,9 @@
 // blindly.
 import unicode
 import ./apartments { Apartment, PriceList }
-import ./linear { Equation, Solver }
+import ./linear { Direction, Equation, Solver }
 import ./money { Money }
+import ./splits { Evidence }
 import ./tables { BandSet, PremiumRow, Tables }
 import ./typos
 
@@ -45,13 +46,16 @@ fn unsettled_amounts(tables: Tables, fitting: PriceList) -> List<Text> {
     )
   }
 
+  var releases = Map<Int, Direction>()
+  for at, direction in solver.releases() { releases[accepted[at]] = direction }
+  evidence = Evidence { apartments: fitting.values(), equations, unknowns: names.size, releases }
+  doubts.append(possible_bands(amounts, tables, evidence))
+
   // If one price can change and the tables follow it without missing any other, nothing checks it.
   var unchecked = List<Text>()
-  for at, direction in solver.releases() {
+  for index, direction in releases {
     rates = linear.dense(direction, names.size)
-    if equations.count(equation => equation.total(rates) != 0) == 1 {
-      unchecked.push(units[accepted[at]])
-    }
+    if equations.count(equation => equation.total(rates) != 0) == 1 { unchecked.push(units[index]) }
   }
 
   if not unchecked.is_empty() {
@@ -63,10 +67,34 @@ fn unsettled_amounts(tables: Tables, fitting: PriceList) -> List<Text> {
   doubts
 }
 
+fn possible_bands(amounts: Amounts, tables: Tables, evidence: Evidence) -> List<Text> {
+  names = amounts.names()
+  first_plan = names.size - amounts.plans.size
+  var doubts = List<Text>()
+  for set in amounts.sets {
+    for split in evidence.splits(set) {
+      // A premium that's in doubt by itself has its own sentence.
+      premiums = split.moving.filter_map(unknown => amounts.premiums.get(unknown))
+      is_said = split.moving.all(unknown => unknown < first_plan)
+        and premiums is [only]
+        and may_be_floor_premium(only, tables, evidence.apartments)
+      if is_said { continue }
+
+      moving = split.moving.map(unknown => names[unknown]).join(", ")
+      start = set.users.label("floor {split.floor}")
+      doubts.push(
+        "The list can't separate the amounts for {moving} from a new band at {start}. Another split would fit too."
+      )
+    }
+  }
+
+  doubts
+}
+
 fn odd_amounts(tables: Tables, fitting: [Apartment]) -> List<Text> {
   var doubts = List<Text>()
   for row in inferred_rows(tables) {
-    if row.premium != 0 and fills_whole_floors(row, tables, fitting) {
+    if may_be_floor_premium(row, tables, fitting) {
       doubts.push(
         "The amount for {row.name()} may be a floor premium, since every apartment on its floors has it."
       )
@@ -106,6 +134,10 @@ fn Amounts.equation_for(self, apartment: Apartment) -> Equation {
 
   used.append(@plans.map(plan => plan == apartment.plan))
   Equation { plus: List.filled_by(used.size, unknown => unknown).filter(unknown => used[unknown]) }
+}
+
+fn may_be_floor_premium(row: PremiumRow, tables: Tables, fitting: [Apartment]) -> Bool {
+  row.premium != 0 and fills_whole_floors(row, tables, fitting)
 }
 
 fn fills_whole_floors(row: PremiumRow, tables: Tables, fitting: [Apartment]) -> Bool {

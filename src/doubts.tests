@@ -230,3 +230,46 @@ test "that holds for any small list" (rows: List<(Few, Few, Few, Few)>, is_by_pl
   list = list_of(rows.map(((floor, plan, view, price)) => "{floor},P{plan},v{view},{500 + price}"))
   expect_every_split_reported(list, is_by_plan, [])
 }
+
+fn new_band(moving: Str, start: Str) -> Text {
+  "The list can't separate the amounts for {moving} from a new band at {start}. Another split would fit too."
+}
+
+test "a new band is named by its lowest price that fits, along with any band that would move" {
+  rows = twice(["1,A,,500", "4,A,sea,560", "4,A,city,535", "5,A,sea,570", "5,A,city,545"])
+  expect doubts_about(rows + ["2,A,sea,9,sold", "3,A,sea,5600"])
+    == [new_band("city, sea, floor band 5", "floor 4")]
+}
+
+test "new bands go from the lowest floor up, just before the prices that nothing confirms" {
+  expect doubts_about(["3,C,,900"] + twice(["2,B,,700", "1,A,,500", "1,D,deck,600"])) == [
+    "The list can't separate the amounts for deck, plan D. Another split would fit too.",
+    new_band("plan B, plan C", "floor 2"),
+    new_band("plan C", "floor 3"),
+    "An amount rests on one price alone, so a typing error would go unseen in: 1.",
+  ]
+}
+
+test "a plan's own new band is named with the plan, after the shared ones" {
+  plan_b = twice([
+    "1,B,,700", "2,B,deck,720", "2,B,park,730", "3,B,deck,790", "3,B,park,800", "4,B,deck,790",
+  ])
+  expect doubts_by_plan(plan_b + twice(["4,C,,900"])) == [
+    new_band("plan C", "floor 4"),
+    new_band("deck, park, floor band 3 to 4 (plan B)", "floor 2 (plan B)"),
+  ]
+}
+
+test "a fixed premium doesn't move to make room for a new band" {
+  rows = twice(["1,A,,500", "2,A,sea,560", "2,A,city,535"])
+  expect doubts_about(rows) == [new_band("city, sea", "floor 2")]
+  expect doubts_about(rows, fixed: [fix("sea", 60)]) == []
+}
+
+test "one feature is named with a new band if a base would move too, or if nothing else says so" {
+  expect doubts_about(twice(["1,A,garden,530", "2,A,,500"])) == [
+    new_band("garden, plan A", "floor 2"),
+    "The amount for garden may be a floor premium, since every apartment on its floors has it.",
+  ]
+  expect doubts_about(twice(["1,A,,500", "2,A,sea,500"])) == [new_band("sea", "floor 2")]
+}
