@@ -197,6 +197,19 @@ test "the tables are at least as simple as those that a hard list was built from
   expect complexity(recast(tower.list).tables, tower.list) <= complexity(tower.tables, tower.list)
 }
 
+const thin_shapes: List<Shape> = [
+  Shape { floors: 6, stacks: 4, plans: 2, scattered_features: 10, band_height: 2, percent_odd: 12 },
+  Shape { floors: 6, stacks: 4, plans: 2, scattered_features: 14, band_height: 3, percent_odd: 10 },
+  Shape { floors: 20, stacks: 4, plans: 2, scattered_features: 12, percent_sold: 70 },
+  Shape { floors: 10, stacks: 4, plans: 3, scattered_features: 16, percent_odd: 8 },
+]
+
+test "that holds for a small list with nearly as many amounts as prices" {
+  set_time_limit(120s)
+  tower = towers.build(thin_shapes[each(0..thin_shapes.size)], each(0..8))
+  expect complexity(recast(tower.list).tables, tower.list) <= complexity(tower.tables, tower.list)
+}
+
 const shapes_by_plan: List<Shape> = [
   Shape { floors: 30, stacks: 8, plans: 4, stack_features: 3, percent_own_premiums: 50 },
   Shape { floors: 30, stacks: 8, plans: 8, stack_features: 2, percent_own_bands: 100 },
