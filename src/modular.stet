@@ -44,9 +44,32 @@ pub fn divide(a: Residue, b: Residue) -> Residue {
   multiply(a, of(factors.0))
 }
 
+// One over each number, and 0 for 0. It takes just one division, which is slow, for them all.
+pub fn inverses(numbers: [Residue]) -> List<Residue> {
+  var found = List<Residue>.filled(numbers.size, 0), product: Residue = 1
+  for at, number in numbers {
+    if number == 0 { continue }
+    found[at] = product
+    product = multiply(product, number)
+  }
+
+  var per_product = divide(1, product)
+  for at, number in reverse numbers {
+    if number == 0 { continue }
+    found[at] = multiply(found[at], per_product)
+    per_product = multiply(per_product, number)
+  }
+
+  found
+}
+
 test "division undoes multiplication" (a: Residue, b: Residue) {
   expect Int(i128(a) * i128(b) % prime) == multiply(a, b)
   if b != 0 { expect divide(multiply(a, b), b) == a }
+}
+
+test "inverses are what dividing one at a time gives" (numbers: List<Residue>) {
+  expect inverses(numbers) == numbers.map(number => if number == 0 { 0 } else { divide(1, number) })
 }
 
 expect to_int(divide(of(-12), of(4))) == -3
