@@ -158,5 +158,6 @@ fn simplest(model: Model, drafts: [Tables]) -> Tables {
     values
   })
 
-  model.tables(results.min_by(values => search.cost(values)) else panic("there was an attempt"))
+  best = results.min_by(values => search.cost(values)) else panic("there was an attempt")
+  model.tables(search.wander(best))
 }

@@ -1,5 +1,7 @@
 // Turns an estimate into the simplest account of the list that it can find. Every exception, new
 // band and premium has a cost, and the amounts are moved for as long as that lowers the total.
+part wander
+
 import random
 import ./apartments { Apartment }
 import ./bands { Bands }
@@ -37,7 +39,9 @@ const patience = 6
 const distances_tried = 8
 
 pub type Search {
-  goals: List<Goal>,
+  goals: List<Goal>,  // The prices' goals come first.
+  prices: Size,
+  premiums: Size,  // how many shared premiums there are to find
   // for each unknown, the goals that it's in, and its sign there
   terms: List<Sparse>,
   largest_amount: Int,
@@ -68,7 +72,14 @@ pub fn Search.new(model: Model) -> Search {
 
   has_own_bands = model.plans_by_precedence().map(alike => model.has_own_bands(alike[0].plan))
   terms = terms_of(goals, model.unknowns())
-  Search { goals, terms, largest_amount: model.largest_amount(), has_own_bands }
+  Search {
+    goals,
+    prices: model.apartments.size,
+    premiums: model.fixed.count(amount => amount is none),
+    terms,
+    largest_amount: model.largest_amount(),
+    has_own_bands,
+  }
 }
 
 fn terms_of(goals: [Goal], unknowns: Size) -> List<Sparse> {
@@ -226,7 +237,10 @@ fn Search.score_at(self, affected: [(Int, Residue, Residue)], distance: Residue)
 
 fn Search.stays_in_range(self, values: Vector, direction: Direction, distance: Residue) -> Bool {
   direction.all(((unknown, rate)) => {
-    moved = modular.add(values[unknown], modular.multiply(rate, distance))
-    modular.to_int(moved).abs() <= @largest_amount
+    @is_in_range(modular.add(values[unknown], modular.multiply(rate, distance)))
   })
+}
+
+fn Search.is_in_range(self, amount: Residue) -> Bool {
+  modular.to_int(amount).abs() <= @largest_amount
 }
