@@ -159,12 +159,47 @@ fit of all the prices gives a second opinion (src/rough_fit.stet). From those es
 the tables with the fewest exceptions, bands and premiums (src/simplify.stet). A list of 4,000
 apartments takes under a second, and one of 100,000 about 15.
 
+A small list with many features gives those estimates little to go on. So if there are at most 200
+apartments for sale, and under three prices fit for each amount, it also tries many other sets of
+prices to fix the amounts by (src/wander.stet). That adds up to about half a second.
+
 With `--by-plan` it goes on from those tables, and tries different sets of plans with their own
 bands (src/by_plan.stet). For 2,000 apartments in 20 plans, that takes about a second with 4
 features, 7 seconds with 10, and 20 with 20.
 
 With `--premium` it also searches with nothing fixed, and goes on from there, since an amount that
 many prices disagree with would hide the pattern. So it takes two to four times as long.
+
+### Where it still misses
+The search isn't sure to find the simplest tables, and the report may not warn when it hasn't.
+slow/measure_search.py builds 100 lists of each shape from known tables, with up to four bands, and
+each feature in about a third of the apartments. A miss is a list whose saved tables are less simple
+than those. Where a list has still simpler tables by chance, missing them isn't counted.
+
+| Apartments | Floors | Features | Odd prices | Missed, of 100 |
+|-:|-:|-:|-:|-:|
+| 24 | 6 | 10 | 3 | 0 |
+| 24 | 20 | 11 | 0 | 0 |
+| 24 | 6 | 14 | 3 or 6 | 0 |
+| 33 | 20 | 14 | 3 | 0 |
+| 33 | 20 | 14 | 7 | 29 |
+| 40 | 10 | 14 | 8 | 0 |
+| 40 | 10 | 20 | 4 | 0 |
+| 40 | 10 | 20 | 8 | 61 |
+| 60 | 15 | 20 | 6 | 0 |
+| 60 | 15 | 20 | 15 | 86 |
+| 60 | 15 | 30 | 6 | 4 |
+| 100 | 25 | 30 | 10 | 1 |
+| 100 | 25 | 40 | 15 | 94 |
+| 240 | 30 | 20 | 24 | 0 |
+| 240 | 30 | 20 | 96 | 9 |
+
+So it mostly misses with 14 or more features where a fifth or more of the prices are odd, or with 30
+or more where a tenth are. None of those runs took over a second.
+
+With `--by-plan` it can miss with no odd price, if each plan has its own bands and just one apartment
+on a floor. For three such plans on 20 floors, it missed none of 100 lists with 12 features, 11 with
+16 features, and 58 with 20.
 
 ## What's proved
 These hold for every list that's accepted, in each run that finishes, with `--by-plan` and
@@ -223,11 +258,8 @@ puts there in between is lost.
   discounts and awkward names, half of them by plan, and runs each again without its sold rows, and
   with some premiums fixed. A third compares the files for 2,000 apartments in 20 plans with the
   pattern that they came from.
-- That the pattern is the right one. The search isn't sure to find the simplest tables, so it's
-  tested on towers that were generated from known ones, and its costs against those in NOTES.md.
-  A few odd prices can hide the pattern in a small list with many scattered features, such as 24
-  apartments with 10, and the report may not warn of it (see REVIEWS.md). By plan it can also miss
-  the pattern with 15 or more such features, if each plan has just one apartment on a floor.
+- That the pattern is the right one. The search is tested on towers that were generated from known
+  tables, and its costs against those in NOTES.md. "Where it still misses" has its limits.
 - That every shared amount is used by some plan, which plan keeps it in a tie, and that each set of
   bands starts at 0 and spans just the floors that use it.
 - That the order of the rows or the `--premium`s doesn't matter, and that whole prices give whole
