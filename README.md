@@ -31,15 +31,16 @@ refused, and so are two feature columns with one heading.
 A sold apartment with no contract price keeps its list price. If the list has a contract price
 column, the report names each such unit.
 
-So that a sale isn't lost under an unfamiliar heading, a list is refused, and told what to rename the
-column to, if either of these is true. Case doesn't matter.
+So that a sale isn't lost under an unfamiliar heading, a list is refused, and told what to rename
+the column to, if either of these is true. Case doesn't matter.
 - It has no contract price column, and an unused column's heading contains `price` and also
   `contract`, `sold` or `sale`, as `Contract Price (USD)` does.
 - It has no status or sold column, and an unused column has a cell that's just `sold`.
 
 That's the rule's limit. A sale is still missed under a heading such as `Agreed Price`, if an unused
 column only says `closed` or `yes`, or if the list has a recognized column that doesn't record it.
-A column that's named by `--feature` counts as used. So check the report's line about unused columns.
+A column that's named by `--feature` counts as used. So check the report's line about unused
+columns.
 
 A list whose prices have different currency signs is refused. A price with no sign goes with any,
 and only the price that's used for a row counts, whether it's sold or not.

@@ -1,6 +1,6 @@
 #!/usr/bin/env python3
-# Measures how often the search misses a pattern, and prints the figures in README.md. It builds lists
-# from known tables, and counts a miss where the saved ones are less simple, by NOTES.md's counts.
+# Measures how often the search misses a pattern, and prints the figures in README.md. It builds
+# lists from known tables, and counts a miss where the saved ones are less simple, by NOTES.md.
 # It takes about five minutes: PROGRAM=tmp/main slow/measure_search.py
 import csv
 import os
