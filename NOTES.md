@@ -1,10 +1,6 @@
 # Notes
 
 ## Open questions about the spec
-- What should `--premium` do for a feature that always occurs together with another? They share one
-  premium (rule 5), and the ticket says that the feature's row has exactly the amount. So for now
-  the amount is for the whole row, and isn't added to the other's. The same amount for both is
-  fine, and two different amounts are a wrong command, since one row can't have both.
 - Should a new band be reported if it would move just one feature, whose premium is 0? The ticket
   leaves out a lone feature, "which the report already says may be a floor premium", but the report
   doesn't say that of a premium of 0. So for now the line is printed there, or nothing would warn.
@@ -103,6 +99,8 @@
   matter either. It's one feature's name, and not a row's, such as `corner + wrap`.
 - Only the first `--premium` that can't be used is named. A bad amount, or two amounts for one
   feature, is refused before the list is read.
+- A `--premium` on an inseparable feature fixes the whole row, and isn't added to another's. The
+  same amount for two of them is fine, and two different amounts are a wrong command.
 - A fixed row of inseparable features has both notes, with `fixed` first. A fixed feature can still
   be called a possible misspelling.
 - If two runs save to one folder at once, one of them may be refused.
