@@ -120,9 +120,27 @@ fn run_on(list: Str, options: Str = "") -> CommandResult {
   run_command("list.csv --out o {options}")
 }
 
-fn expect_refusal(list: Str, problem: Str) {
-  expect run_on(list) == refusal(1, "list.csv: {problem}")
-  expect read_file("o/overrides.csv") is none
+// `saved` has the name and contents of each file in the results that should be checked.
+fn expect_report(list: Str, report: Str, options: Str = "", saved: [(Text, Text)] = []) {
+  with_tool(() => {
+    expect run_on(list, options) == CommandResult { stdout: "{report}\n" }
+    for (name, contents) in saved { expect read_file("o/{name}") == contents }
+  })
+}
+
+fn expect_bad_list(list: Str, problem: Str, options: Str = "") {
+  expect_nothing_saved(list, options, refusal(1, "list.csv: {problem}"))
+}
+
+fn expect_wrong_command(list: Str, options: Str, problem: Str) {
+  expect_nothing_saved(list, options, refusal(2, problem))
+}
+
+fn expect_nothing_saved(list: Str, options: Str, outcome: CommandResult) {
+  with_tool(() => {
+    expect run_on(list, options) == outcome
+    expect read_file("o/overrides.csv") is none
+  })
 }
 
 // The part of a report that's about two apartments for sale at 500,000.
@@ -146,15 +164,15 @@ test "a Sold Price column holds contract prices" with scenarios {
     105,1,A,SOLD,440000
     """
 
-  with_tool(() => {
-    expect run_on(list) == CommandResult {
-      stdout: "5 apartments: 2 priced by the tables, 0 exceptions, 3 sold at contract prices.\n"
-        + "\n{plain_tables}\n",
-    }
+  report = """
+    5 apartments: 2 priced by the tables, 0 exceptions, 3 sold at contract prices.
 
-    expect read_file("o/overrides.csv")
-      == "unit,price,reason\n103,440000,sold\n104,440000,sold\n105,440000,sold\n"
-  })
+    {plain_tables}
+    """
+
+  expect_report(list, report, saved: [
+    ("overrides.csv", "unit,price,reason\n103,440000,sold\n104,440000,sold\n105,440000,sold\n"),
+  ])
 }
 
 test "a list with both Contract Price and Sold Price is refused" with scenarios {
@@ -164,9 +182,7 @@ test "a list with both Contract Price and Sold Price is refused" with scenarios 
     102,1,A,500000,470000,470000
     """
 
-  with_tool(() => {
-    expect_refusal(list, "the columns \"Contract Price\" and \"Sold Price\" mean the same thing")
-  })
+  expect_bad_list(list, "the columns \"Contract Price\" and \"Sold Price\" mean the same thing")
 }
 
 test "the report names the sold apartments that have no contract price" with scenarios {
@@ -179,17 +195,17 @@ test "the report names the sold apartments that have no contract price" with sce
     104,1,A,500000,sold,,
     """
 
-  with_tool(() => {
-    expect run_on(list) == CommandResult {
-      stdout: "5 apartments: 2 priced by the tables, 0 exceptions, 3 sold at contract prices.\n"
-        + "Columns that weren't used (see --feature): agent.\n"
-        + "No contract price is given, so the list price is kept for: 106, 104.\n"
-        + "\n{plain_tables}\n",
-    }
+  report = """
+    5 apartments: 2 priced by the tables, 0 exceptions, 3 sold at contract prices.
+    Columns that weren't used (see --feature): agent.
+    No contract price is given, so the list price is kept for: 106, 104.
 
-    expect read_file("o/overrides.csv")
-      == "unit,price,reason\n106,505000,sold\n103,470000,sold\n104,500000,sold\n"
-  })
+    {plain_tables}
+    """
+
+  expect_report(list, report, saved: [
+    ("overrides.csv", "unit,price,reason\n106,505000,sold\n103,470000,sold\n104,500000,sold\n"),
+  ])
 }
 
 test "N is north if it's the only view for sale" with scenarios {
@@ -219,9 +235,7 @@ test "N is north if it's the only view for sale" with scenarios {
       view: n  +20,000  2 of 2
     """
 
-  with_tool(() => {
-    expect run_on(list) == CommandResult { stdout: "{report}\n" }
-  })
+  expect_report(list, report)
 }
 
 test "N is no beside a yes, or if every apartment for sale has it" with scenarios {
@@ -251,10 +265,7 @@ test "N is no beside a yes, or if every apartment for sale has it" with scenario
       view     +20,000  2 of 2
     """
 
-  with_tool(() => {
-    expect run_on(list, "--feature terrace --feature terrace")
-      == CommandResult { stdout: "{report}\n" }
-  })
+  expect_report(list, report, "--feature terrace --feature terrace")
 }
 
 test "a list in two currencies is refused" with scenarios {
@@ -265,9 +276,7 @@ test "a list in two currencies is refused" with scenarios {
     103,1,A,"€500,000"
     """
 
-  with_tool(() => {
-    expect_refusal(list, "the prices aren't in one currency: line 2 has $, and line 4 has €")
-  })
+  expect_bad_list(list, "the prices aren't in one currency: line 2 has $, and line 4 has €")
 }
 
 test "two feature columns with one heading are refused" with scenarios {
@@ -278,9 +287,7 @@ test "two feature columns with one heading are refused" with scenarios {
     103,1,A,540000,no,yes
     """
 
-  with_tool(() => {
-    expect_refusal(list, "the feature columns \"View\" and \"View\" have the same heading")
-  })
+  expect_bad_list(list, "the feature columns \"View\" and \"View\" have the same heading")
 }
 
 test "a sold row with no price is told that it needs its contract price" with scenarios {
@@ -291,13 +298,11 @@ test "a sold row with no price is told that it needs its contract price" with sc
     103,1,A,SOLD,sold
     """
 
-  with_tool(() => {
-    expect_refusal(
-      list,
-      "line 4: the price \"SOLD\" isn't an amount like 650000 or 650,000.50, above 0 and up to "
-        + "10,000,000,000,000; a sold apartment needs its contract price",
-    )
-  })
+  expect_bad_list(
+    list,
+    "line 4: the price \"SOLD\" isn't an amount like 650000 or 650,000.50, above 0 and up to "
+      + "10,000,000,000,000; a sold apartment needs its contract price",
+  )
 }
 
 const view_by_plan = """
@@ -337,12 +342,10 @@ test "by plan, a plan has its own premium" with scenarios {
       sea (plan B)  +63,000  2 of 2
     """
 
-  with_tool(() => {
-    expect run_on(view_by_plan, "--by-plan") == CommandResult { stdout: "{report}\n" }
-    expect read_file("o/floor_bands.csv")
-      == "from_floor,to_floor,premium,plan\n1,1,0,\n2,2,12000,\n"
-    expect read_file("o/feature_premiums.csv") == "features,premium,plan\nsea,25000,\nsea,63000,B\n"
-  })
+  expect_report(view_by_plan, report, "--by-plan", saved: [
+    ("floor_bands.csv", "from_floor,to_floor,premium,plan\n1,1,0,\n2,2,12000,\n"),
+    ("feature_premiums.csv", "features,premium,plan\nsea,25000,\nsea,63000,B\n"),
+  ])
 }
 
 test "without --by-plan, that plan's prices are exceptions" with scenarios {
@@ -369,9 +372,7 @@ test "without --by-plan, that plan's prices are exceptions" with scenarios {
       205   785,000  747,000     +38,000  same difference as 1 other
     """
 
-  with_tool(() => {
-    expect run_on(view_by_plan) == CommandResult { stdout: "{report}\n" }
-  })
+  expect_report(view_by_plan, report)
 }
 
 test "by plan, a plan has its own bands" with scenarios {
@@ -430,13 +431,13 @@ test "by plan, a plan has its own bands" with scenarios {
       505   734,000  743,000      -9,000  two digits swapped
     """
 
-  with_tool(() => {
-    expect run_on(list, "--by-plan") == CommandResult { stdout: "{report}\n" }
-    expect read_file("o/floor_bands.csv")
-      == "from_floor,to_floor,premium,plan\n1,2,0,\n3,5,12000,\n2,3,0,B\n4,5,33000,B\n"
-    expect read_file("o/overrides.csv")
-      == "unit,price,reason\n104,655000,sold\n505,734000,exception\n"
-  })
+  expect_report(list, report, "--by-plan", saved: [
+    (
+      "floor_bands.csv",
+      "from_floor,to_floor,premium,plan\n1,2,0,\n3,5,12000,\n2,3,0,B\n4,5,33000,B\n",
+    ),
+    ("overrides.csv", "unit,price,reason\n104,655000,sold\n505,734000,exception\n"),
+  ])
 }
 
 test "by plan, one odd price stays an exception, even if sold ones agree with it" with scenarios {
@@ -476,10 +477,9 @@ test "by plan, one odd price stays an exception, even if sold ones agree with it
       108   773,000  735,000     +38,000
     """
 
-  with_tool(() => {
-    expect run_on(list, "--by-plan") == CommandResult { stdout: "{report}\n" }
-    expect read_file("o/feature_premiums.csv") == "features,premium,plan\nsea,25000,\n"
-  })
+  expect_report(list, report, "--by-plan", saved: [
+    ("feature_premiums.csv", "features,premium,plan\nsea,25000,\n"),
+  ])
 }
 
 test "by plan, an own premium is for a whole group of inseparable features" with scenarios {
@@ -517,9 +517,7 @@ test "by plan, an own premium is for a whole group of inseparable features" with
       corner + wrap (plan B)  +41,000  2 of 2  inseparable: always together, so one premium
     """
 
-  with_tool(() => {
-    expect run_on(list, "--by-plan") == CommandResult { stdout: "{report}\n" }
-  })
+  expect_report(list, report, "--by-plan")
 }
 
 test "by plan, a shared premium may be 0, and an own band may rest on one price" with scenarios {
@@ -576,9 +574,7 @@ test "by plan, a shared premium may be 0, and an own band may rest on one price"
       - An amount rests on one price alone, so a typing error would go unseen in: 403.
     """
 
-  with_tool(() => {
-    expect run_on(list, "--by-plan") == CommandResult { stdout: "{report}\n" }
-  })
+  expect_report(list, report, "--by-plan")
 }
 
 test "by plan, an exception may fit with its plan's own premium" with scenarios {
@@ -622,9 +618,7 @@ test "by plan, an exception may fit with its plan's own premium" with scenarios 
       104   505,000  480,000     +25,000  would fit with sea (plan A)
     """
 
-  with_tool(() => {
-    expect run_on(list, "--by-plan") == CommandResult { stdout: "{report}\n" }
-  })
+  expect_report(list, report, "--by-plan")
 }
 
 test "by plan, a list with nothing for sale still has both lines and the plan column"
@@ -640,11 +634,10 @@ test "by plan, a list with nothing for sale still has both lines and the plan co
     Nothing is for sale, so there's no pattern to find.
     """
 
-  with_tool(() => {
-    expect run_on(list, "--by-plan") == CommandResult { stdout: "{report}\n" }
-    expect read_file("o/floor_bands.csv") == "from_floor,to_floor,premium,plan\n"
-    expect read_file("o/feature_premiums.csv") == "features,premium,plan\n"
-  })
+  expect_report(list, report, "--by-plan", saved: [
+    ("floor_bands.csv", "from_floor,to_floor,premium,plan\n"),
+    ("feature_premiums.csv", "features,premium,plan\n"),
+  ])
 }
 
 const penthouses = """
@@ -680,11 +673,10 @@ test "a fixed premium separates a terrace from the penthouse's base" with scenar
       terrace  +80,000  2 of 2  fixed
     """
 
-  with_tool(() => {
-    expect run_on(penthouses, "--premium terrace=80000") == CommandResult { stdout: "{report}\n" }
-    expect read_file("o/feature_premiums.csv") == "features,premium\nterrace,80000\n"
-    expect read_file("o/base_prices.csv") == "plan,base_price\nA,500000\nPH,1200000\n"
-  })
+  expect_report(penthouses, report, "--premium terrace=80000", saved: [
+    ("feature_premiums.csv", "features,premium\nterrace,80000\n"),
+    ("base_prices.csv", "plan,base_price\nA,500000\nPH,1200000\n"),
+  ])
 }
 
 test "a fixed premium leaves the rest of a rise to the floor band" with scenarios {
@@ -718,9 +710,7 @@ test "a fixed premium leaves the rest of a rise to the floor band" with scenario
       sea      +25,000  4 of 4  fixed
     """
 
-  with_tool(() => {
-    expect run_on(list, "--premium sea=25000") == CommandResult { stdout: "{report}\n" }
-  })
+  expect_report(list, report, "--premium sea=25000")
 }
 
 const parking = """
@@ -758,11 +748,9 @@ test "a fixed premium stays, even where another would fit more prices" with scen
       202   538,500  550,000     -11,500  same difference as 1 other
     """
 
-  with_tool(() => {
-    expect run_on(parking, "--premium parking=50000") == CommandResult { stdout: "{report}\n" }
-    expect read_file("o/overrides.csv")
-      == "unit,price,reason\n103,538500,exception\n202,538500,exception\n"
-  })
+  expect_report(parking, report, "--premium parking=50000", saved: [
+    ("overrides.csv", "unit,price,reason\n103,538500,exception\n202,538500,exception\n"),
+  ])
 }
 
 test "a fixed premium may be a discount or 0, in any case, and be given twice" with scenarios {
@@ -794,10 +782,7 @@ test "a fixed premium may be a discount or 0, in any case, and be given twice" w
       view: sea  +30,000  2 of 2
     """
 
-  with_tool(() => {
-    expect run_on(list, "--premium ROAD=-15000 --premium storage=0 --premium road=-15000")
-      == CommandResult { stdout: "{report}\n" }
-  })
+  expect_report(list, report, "--premium ROAD=-15000 --premium storage=0 --premium road=-15000")
 }
 
 test "by plan, every plan pays a fixed premium" with scenarios {
@@ -846,12 +831,9 @@ test "by plan, every plan pays a fixed premium" with scenarios {
       113   871,500  850,000     +21,500  same difference as 1 other
     """
 
-  with_tool(() => {
-    expect run_on(list, "--by-plan --premium parking=50000")
-      == CommandResult { stdout: "{report}\n" }
-    expect read_file("o/feature_premiums.csv")
-      == "features,premium,plan\nparking,50000,\nsea,25000,\nsea,63000,B\n"
-  })
+  expect_report(list, report, "--by-plan --premium parking=50000", saved: [
+    ("feature_premiums.csv", "features,premium,plan\nparking,50000,\nsea,25000,\nsea,63000,B\n"),
+  ])
 }
 
 test "a --premium that can't be used is a wrong command, and saves nothing" with scenarios {
@@ -865,21 +847,15 @@ test "a --premium that can't be used is a wrong command, and saves nothing" with
     (parking, "--premium parking", "write it as FEATURE=AMOUNT"),
   )
 
-  with_tool(() => {
-    expect run_on(list, options) == refusal(2, "{options}: {problem}")
-    expect read_file("o/overrides.csv") is none
-  })
+  expect_wrong_command(list, options, "{options}: {problem}")
 }
 
 test "two amounts for one feature are a wrong command, whatever the list holds" with scenarios {
-  list = each(parking, "not a list")
-  with_tool(() => {
-    expect run_on(list, "--premium parking=50000 --premium parking=45000") == refusal(
-      2,
-      "--premium parking=50000 and --premium parking=45000: \"parking\" can't have two amounts",
-    )
-    expect read_file("o/overrides.csv") is none
-  })
+  expect_wrong_command(
+    each(parking, "not a list"),
+    "--premium parking=50000 --premium parking=45000",
+    "--premium parking=50000 and --premium parking=45000: \"parking\" can't have two amounts",
+  )
 }
 
 test "a refused --premium leaves the earlier results in place" with scenarios {
@@ -899,13 +875,11 @@ test "contract prices under an unfamiliar heading are refused" with scenarios {
     103,1,A,500000,sold,450000
     """
 
-  with_tool(() => {
-    expect_refusal(
-      list,
-      "the column \"Contract Price (USD)\" isn't used, but may hold contract prices: "
-        + "if it does, rename it to \"contract price\", and otherwise remove it",
-    )
-  })
+  expect_bad_list(
+    list,
+    "the column \"Contract Price (USD)\" isn't used, but may hold contract prices: "
+      + "if it does, rename it to \"contract price\", and otherwise remove it",
+  )
 }
 
 test "sales under an unfamiliar heading are refused" with scenarios {
@@ -916,13 +890,11 @@ test "sales under an unfamiliar heading are refused" with scenarios {
     103,1,A,450000,Sold,
     """
 
-  with_tool(() => {
-    expect_refusal(
-      list,
-      "the column \"Sale Status\" isn't used, but may say what's sold: "
-        + "if it does, rename it to \"status\", and otherwise remove it",
-    )
-  })
+  expect_bad_list(
+    list,
+    "the column \"Sale Status\" isn't used, but may say what's sold: "
+      + "if it does, rename it to \"status\", and otherwise remove it",
+  )
 }
 
 test "a contract price that can't be read is called a contract price" with scenarios {
@@ -933,13 +905,11 @@ test "a contract price that can't be read is called a contract price" with scena
     103,1,A,500000,sold,450000
     """
 
-  with_tool(() => {
-    expect_refusal(
-      list,
-      "line 3: the contract price \"-\" isn't an amount like 650000 or 650,000.50, above 0 and up to "
-        + "10,000,000,000,000",
-    )
-  })
+  expect_bad_list(
+    list,
+    "line 3: the contract price \"-\" isn't an amount like 650000 or 650,000.50, above 0 and up to "
+      + "10,000,000,000,000",
+  )
 }
 
 test "--feature status is a wrong command" with scenarios {
@@ -949,26 +919,26 @@ test "--feature status is a wrong command" with scenarios {
     102,1,A,500000,sold
     """
 
-  with_tool(() => {
-    expect run_on(list, "--feature status")
-      == refusal(2, "--feature status: that column says what's sold, so it can't be a feature")
-    expect read_file("o/overrides.csv") is none
-  })
+  expect_wrong_command(
+    list,
+    "--feature status",
+    "--feature status: that column says what's sold, so it can't be a feature",
+  )
 }
 
 test "a --feature that no list could satisfy is a wrong command, whatever the list holds"
     with scenarios {
   heading = each("Status", "availability", "SOLD", "Contract_Price", "sold_price")
   list = each("unit,floor,plan,price,deck,{heading}\n1,1,A,500,,", other_tower, "not a list")
-  with_tool(() => {
-    expect run_on(list, "--feature deck --feature {heading}")
-      == refusal(2, "--feature {heading}: that column says what's sold, so it can't be a feature")
-    expect read_file("o/overrides.csv") is none
+  expect_wrong_command(
+    list,
+    "--feature deck --feature {heading}",
+    "--feature {heading}: that column says what's sold, so it can't be a feature",
+  )
+}
 
-    // Here it's the list that lacks something.
-    expect run_on(other_tower, "--feature deck")
-      == refusal(1, "list.csv: there's no column for the feature \"deck\"")
-  })
+test "a --feature for a column that the list lacks is the list's fault" with scenarios {
+  expect_bad_list(other_tower, "there's no column for the feature \"deck\"", "--feature deck")
 }
 
 const readme_tower: [u8] = embed "../examples/tower.csv"
@@ -1023,9 +993,7 @@ test "views that begin on one floor can't be separated from a band there" with s
       - The list can't separate the amounts for view: city, view: sea from a new band at floor 4. Another split would fit too.
     """
 
-  with_tool(() => {
-    expect run_on(list) == CommandResult { stdout: "{report}\n" }
-  })
+  expect_report(list, report)
 }
 
 test "nor can a plan that begins on one floor, and other unused columns are accepted"
@@ -1064,9 +1032,7 @@ test "nor can a plan that begins on one floor, and other unused columns are acce
       - The list can't separate the amounts for plan B from a new band at floor 4. Another split would fit too.
     """
 
-  with_tool(() => {
-    expect run_on(list) == CommandResult { stdout: "{report}\n" }
-  })
+  expect_report(list, report)
 }
 
 test "three odd prices don't bend a small list with many features" with scenarios {
@@ -1133,9 +1099,7 @@ test "three odd prices don't bend a small list with many features" with scenario
       501   654,000  680,000     -26,000
     """
 
-  with_tool(() => {
-    expect run_on(list) == CommandResult { stdout: "{report}\n" }
-  })
+  expect_report(list, report)
 }
 
 test "a small list with many features and no odd price has no exception" with scenarios {
@@ -1198,7 +1162,5 @@ test "a small list with many features and no odd price has no exception" with sc
       west     +23,000    3 of 3
     """
 
-  with_tool(() => {
-    expect run_on(list) == CommandResult { stdout: "{report}\n" }
-  })
+  expect_report(list, report)
 }
