@@ -1,9 +1,7 @@
 // These tests run the real main on a simulated machine.
-import server/scenarios {
-  CommandResult, check_all_or_nothing, read_file, run_command, start_command, write_file,
-}
+import server/scenarios { CommandResult, read_file, run_command, write_file }
 
-const tower = """
+pub const tower = """
   unit,floor,plan,price,status,features,deck
   101,1,"A, large",500000,,,
   102,1,"A, large",530000.50,,sea;corner,
@@ -18,33 +16,12 @@ const tower = """
 
 const other_tower = "unit,floor,plan,price\n1,1,B,7\n"
 
-fn with_tool(scene: fn()) {
+pub fn with_tool(scene: fn()) {
   scenarios.run(main, autostart: false, files: [("in", tower), ("other", other_tower)], scene)
 }
 
-fn refusal(exit_code: u8, message: Str) -> CommandResult {
+pub fn refusal(exit_code: u8, message: Str) -> CommandResult {
   CommandResult { exit_code, stderr: "premiums: {message}\n" }
-}
-
-test "writes the tables and overrides" with scenarios {
-  with_tool(() => {
-    expect run_command("in --feature Deck --out o").exit_code == 0
-    expect read_file("o/base_prices.csv") == "plan,base_price\n\"A, large\",500000\n"
-    expect read_file("o/floor_bands.csv") == "from_floor,to_floor,premium\n1,1,0\n2,3,10000\n"
-    expect read_file("o/feature_premiums.csv")
-      == "features,premium\ncorner; sea,30000.50\ndeck,4000\n"
-    expect read_file("o/overrides.csv")
-      == "unit,price,reason\n103,450000,sold\n204,5100000,exception\n"
-  })
-}
-
-test "prints the report, and saves it with the tables" with scenarios {
-  with_tool(() => {
-    printed = run_command("in").stdout
-    expect printed.starts_with("9 apartments: 6 priced by the tables, 2 exceptions, 1 sold")
-    expect run_command("in -o o") == CommandResult { stdout: printed }
-    expect read_file("o/report.txt") == printed
-  })
 }
 
 test "a bad list or command line writes nothing" with scenarios {
@@ -60,58 +37,6 @@ test "a bad list or command line writes nothing" with scenarios {
     expect run_command("in --replace").exit_code == 2
     expect read_file("o/overrides.csv") is none
   })
-}
-
-test "replaces only its own results, and only when asked" with scenarios {
-  with_tool(() => {
-    expect run_command("other -o o").exit_code == 0
-    expect run_command("in -o o") == refusal(
-      3,
-      "can't save to o: the folder holds earlier results; add --replace to replace them",
-    )
-    expect read_file("o/base_prices.csv") == "plan,base_price\nB,7\n"
-    expect run_command("in -o o --replace").exit_code == 0
-    expect read_file("o/base_prices.csv") == "plan,base_price\n\"A, large\",500000\n"
-
-    write_file("o/overrides.csv", tower)
-    expect run_command("o/overrides.csv -o o --replace")
-      == refusal(3, "can't save to o: the folder holds the price list; choose another folder")
-
-    write_file("o/notes.txt", "mine")
-    expect run_command("in -o o --replace") == refusal(
-      3,
-      "can't save to o: the folder holds notes.txt, which isn't a result; choose another folder",
-    )
-    expect read_file("o/notes.txt") == "mine" and read_file("o/overrides.csv") == tower
-  })
-}
-
-test "someone's own file isn't taken for a result because of its name" with scenarios {
-  with_tool(() => {
-    write_file("o/overrides.csv", "mine")
-    expect run_command("in -o o --replace") == refusal(
-      3,
-      "can't save to o: the folder holds overrides.csv but no base_prices.csv, so it may not be a "
-        + "result; choose another folder",
-    )
-    expect read_file("o/overrides.csv") == "mine"
-  })
-}
-
-test "whatever fails, the folder has the old results or the new ones" with scenarios {
-  has_old_results = each(false, true)
-  with_tool(() => {
-    if has_old_results { expect run_command("other -o o").exit_code == 0 }
-    check_all_or_nothing("in -o o --replace")
-  })
-}
-
-test "two runs at once never mix their results" with scenarios {
-  // A run gives way if another is saving, or if a folder that it hasn't looked in has appeared.
-  busy: List<Text> = ["it's busy", "it already exists"]
-  with_tool(
-    () => scenarios.check_concurrent("in -o o --replace", "other -o o --replace", busy: busy)
-  )
 }
 
 // Runs the command on a list, asking it to save to the folder o.
