@@ -14,7 +14,7 @@ pub const tower = """
   302,3,"A, large",510000,,,no
   """
 
-const other_tower = "unit,floor,plan,price\n1,1,B,7\n"
+pub const other_tower = "unit,floor,plan,price\n1,1,B,7\n"
 
 pub fn with_tool(scene: fn()) {
   scenarios.run(main, autostart: false, files: [("in", tower), ("other", other_tower)], scene)
@@ -24,21 +24,6 @@ pub fn refusal(exit_code: u8, message: Str) -> CommandResult {
   CommandResult { exit_code, stderr: "premiums: {message}\n" }
 }
 
-test "a bad list or command line writes nothing" with scenarios {
-  with_tool(() => {
-    write_file("bad", "unit,floor,plan,price\n1,x,A,5\n2,1,,5\n")
-    write_file("latin1", [u8(0xe9)])
-    expect run_command("bad -o o") == refusal(
-      1,
-      "bad: line 2: the floor \"x\" isn't a whole number or G\npremiums: bad: line 3: the plan is blank",
-    )
-    expect run_command("latin1 -o o") == refusal(1, "latin1: it has to be saved as CSV in UTF-8")
-    expect run_command("x -o o") == refusal(2, "\"x\": no such file or folder")
-    expect run_command("in --replace").exit_code == 2
-    expect read_file("o/overrides.csv") is none
-  })
-}
-
 // Runs the command on a list, asking it to save to the folder o.
 fn run_on(list: Str, options: Str = "") -> CommandResult {
   write_file("list.csv", list)
@@ -46,18 +31,18 @@ fn run_on(list: Str, options: Str = "") -> CommandResult {
 }
 
 // `saved` has the name and contents of each file in the results that should be checked.
-fn expect_report(list: Str, report: Str, options: Str = "", saved: [(Text, Text)] = []) {
+pub fn expect_report(list: Str, report: Str, options: Str = "", saved: [(Text, Text)] = []) {
   with_tool(() => {
     expect run_on(list, options) == CommandResult { stdout: "{report}\n" }
     for (name, contents) in saved { expect read_file("o/{name}") == contents }
   })
 }
 
-fn expect_bad_list(list: Str, problem: Str, options: Str = "") {
+pub fn expect_bad_list(list: Str, problem: Str, options: Str = "") {
   expect_nothing_saved(list, options, refusal(1, "list.csv: {problem}"))
 }
 
-fn expect_wrong_command(list: Str, options: Str, problem: Str) {
+pub fn expect_wrong_command(list: Str, options: Str, problem: Str) {
   expect_nothing_saved(list, options, refusal(2, problem))
 }
 
@@ -66,168 +51,6 @@ fn expect_nothing_saved(list: Str, options: Str, outcome: CommandResult) {
     expect run_on(list, options) == outcome
     expect read_file("o/overrides.csv") is none
   })
-}
-
-// The part of a report that's about two apartments for sale at 500,000.
-const plain_tables = """
-  Base prices
-    Plan     Base     Fit
-    A     500,000  2 of 2
-
-  Floor bands
-    Floors  Premium     Fit
-    1             0  2 of 2
-  """
-
-test "a Sold Price column holds contract prices" with scenarios {
-  list = """
-    unit,floor,plan,price,Sold Price
-    101,1,A,"$500,000",
-    102,1,A,500000,
-    103,1,A,450000,440000
-    104,1,A,€450000,$440000
-    105,1,A,SOLD,440000
-    """
-
-  report = """
-    5 apartments: 2 priced by the tables, 0 exceptions, 3 sold at contract prices.
-
-    {plain_tables}
-    """
-
-  expect_report(list, report, saved: [
-    ("overrides.csv", "unit,price,reason\n103,440000,sold\n104,440000,sold\n105,440000,sold\n"),
-  ])
-}
-
-test "a list with both Contract Price and Sold Price is refused" with scenarios {
-  list = """
-    unit,floor,plan,price,Contract Price,Sold Price
-    101,1,A,500000,,
-    102,1,A,500000,470000,470000
-    """
-
-  expect_bad_list(list, "the columns \"Contract Price\" and \"Sold Price\" mean the same thing")
-}
-
-test "the report names the sold apartments that have no contract price" with scenarios {
-  list = """
-    unit,floor,plan,price,status,contract price,agent
-    101,1,A,500000,available,,
-    102,1,A,500000,available,,
-    106,1,A,505000,sold,,
-    103,1,A,500000,sold,470000,in house
-    104,1,A,500000,sold,,
-    """
-
-  report = """
-    5 apartments: 2 priced by the tables, 0 exceptions, 3 sold at contract prices.
-    Columns that weren't used (see --feature): agent.
-    No contract price is given, so the list price is kept for: 106, 104.
-
-    {plain_tables}
-    """
-
-  expect_report(list, report, saved: [
-    ("overrides.csv", "unit,price,reason\n106,505000,sold\n103,470000,sold\n104,500000,sold\n"),
-  ])
-}
-
-test "N is north if it's the only view for sale" with scenarios {
-  list = """
-    unit,floor,plan,price,view,status
-    101,1,A,500000,,
-    102,1,A,500000,,
-    103,1,A,500000,-,
-    104,1,A,520000,N,
-    105,1,A,520000,N,
-    106,1,A,515000,Y,sold
-    """
-
-  report = """
-    6 apartments: 5 priced by the tables, 0 exceptions, 1 sold at contract prices.
-
-    Base prices
-      Plan     Base     Fit
-      A     500,000  5 of 5
-
-    Floor bands
-      Floors  Premium     Fit
-      1             0  5 of 5
-
-    Feature premiums
-      Feature  Premium     Fit
-      view: n  +20,000  2 of 2
-    """
-
-  expect_report(list, report)
-}
-
-test "N is no beside a yes, or if every apartment for sale has it" with scenarios {
-  list = """
-    unit,floor,plan,price,view,terrace,status
-    101,1,A,500000,N,N,
-    102,1,A,500000,N,N,
-    103,1,A,500000,,N,
-    104,1,A,520000,Y,N,
-    105,1,A,520000,Y,N,
-    106,1,A,560000,N,,sold
-    """
-
-  report = """
-    6 apartments: 5 priced by the tables, 0 exceptions, 1 sold at contract prices.
-
-    Base prices
-      Plan     Base     Fit
-      A     500,000  5 of 5
-
-    Floor bands
-      Floors  Premium     Fit
-      1             0  5 of 5
-
-    Feature premiums
-      Feature  Premium     Fit
-      view     +20,000  2 of 2
-    """
-
-  expect_report(list, report, "--feature terrace --feature terrace")
-}
-
-test "a list in two currencies is refused" with scenarios {
-  list = """
-    unit,floor,plan,price
-    101,1,A,"$500,000"
-    102,1,A,500000
-    103,1,A,"€500,000"
-    """
-
-  expect_bad_list(list, "the prices aren't in one currency: line 2 has $, and line 4 has €")
-}
-
-test "two feature columns with one heading are refused" with scenarios {
-  list = """
-    unit,floor,plan,price,View,View
-    101,1,A,500000,no,no
-    102,1,A,520000,yes,no
-    103,1,A,540000,no,yes
-    """
-
-  expect_bad_list(list, "the feature columns \"View\" and \"View\" have the same heading")
-}
-
-test "a sold row with no price is told that it needs its contract price" with scenarios {
-  list = """
-    unit,floor,plan,price,status
-    101,1,A,500000,available
-    102,1,A,500000,available
-    103,1,A,SOLD,sold
-    """
-
-  expect_bad_list(
-    list,
-    "line 4: the price \"SOLD\" isn't an amount like 650000 or 650,000.50, above 0 and up to "
-      + "10,000,000,000,000; a sold apartment needs its contract price",
-  )
 }
 
 const view_by_plan = """
@@ -790,80 +613,6 @@ test "a refused --premium leaves the earlier results in place" with scenarios {
       == 2
     expect read_file("o/feature_premiums.csv") == "features,premium\ncorner; sea,30000\n"
   })
-}
-
-test "contract prices under an unfamiliar heading are refused" with scenarios {
-  list = """
-    unit,floor,plan,price,status,Contract Price (USD)
-    101,1,A,500000,available,
-    102,1,A,500000,available,
-    103,1,A,500000,sold,450000
-    """
-
-  expect_bad_list(
-    list,
-    "the column \"Contract Price (USD)\" isn't used, but may hold contract prices: "
-      + "if it does, rename it to \"contract price\", and otherwise remove it",
-  )
-}
-
-test "sales under an unfamiliar heading are refused" with scenarios {
-  list = """
-    unit,floor,plan,price,Sale Status,Contract Price
-    101,1,A,500000,Available,
-    102,1,A,450000,Sold,
-    103,1,A,450000,Sold,
-    """
-
-  expect_bad_list(
-    list,
-    "the column \"Sale Status\" isn't used, but may say what's sold: "
-      + "if it does, rename it to \"status\", and otherwise remove it",
-  )
-}
-
-test "a contract price that can't be read is called a contract price" with scenarios {
-  list = """
-    unit,floor,plan,price,status,Contract Price
-    101,1,A,500000,available,
-    102,1,A,500000,available,-
-    103,1,A,500000,sold,450000
-    """
-
-  expect_bad_list(
-    list,
-    "line 3: the contract price \"-\" isn't an amount like 650000 or 650,000.50, above 0 and up to "
-      + "10,000,000,000,000",
-  )
-}
-
-test "--feature status is a wrong command" with scenarios {
-  list = """
-    unit,floor,plan,price,status
-    101,1,A,500000,available
-    102,1,A,500000,sold
-    """
-
-  expect_wrong_command(
-    list,
-    "--feature status",
-    "--feature status: that column says what's sold, so it can't be a feature",
-  )
-}
-
-test "a --feature that no list could satisfy is a wrong command, whatever the list holds"
-    with scenarios {
-  heading = each("Status", "availability", "SOLD", "Contract_Price", "sold_price")
-  list = each("unit,floor,plan,price,deck,{heading}\n1,1,A,500,,", other_tower, "not a list")
-  expect_wrong_command(
-    list,
-    "--feature deck --feature {heading}",
-    "--feature {heading}: that column says what's sold, so it can't be a feature",
-  )
-}
-
-test "a --feature for a column that the list lacks is the list's fault" with scenarios {
-  expect_bad_list(other_tower, "there's no column for the feature \"deck\"", "--feature deck")
 }
 
 const readme_tower: [u8] = embed "../examples/tower.csv"
