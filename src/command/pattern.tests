@@ -1,4 +1,4 @@
-// Telling the pattern from the exceptions.
+// Telling the pattern from the exceptions and typing errors.
 import server/scenarios
 import /src/main { expect_report }
 
@@ -127,6 +127,102 @@ test "a small list with many features and no odd price has no exception" with sc
       south    +13,000    6 of 6
       terrace  +50,000    6 of 6
       west     +23,000    3 of 3
+    """
+
+  expect_report(list, report)
+}
+
+test "each kind of typing error is named, and so is a plan or feature that would fit"
+    with scenarios {
+  list = """
+    unit,floor,plan,features,price,status
+    101,1,A,,512000,available
+    102,1,A,,512000,available
+    103,1,A,,512000,available
+    104,1,A,,512000,available
+    105,1,A,sea,547000,available
+    106,1,A,sea,547000,available
+    107,1,A,sea,547000,available
+    108,1,B,,738000,available
+    109,1,B,,738000,available
+    110,1,B,,738000,available
+    111,1,A,,5120000,available
+    112,1,B,,78000,available
+    113,1,A,sea,5447000,available
+    114,1,A,,738000,available
+    115,1,A,sea,512000,available
+    116,1,B,,138000,available
+    """
+
+  report = """
+    16 apartments: 10 priced by the tables, 6 exceptions, 0 sold at contract prices.
+
+    Base prices
+      Plan     Base      Fit
+      A     512,000  7 of 11
+      B     738,000   3 of 5
+
+    Floor bands
+      Floors  Premium       Fit
+      1             0  10 of 16
+
+    Feature premiums
+      Feature  Premium     Fit
+      sea      +35,000  3 of 5
+
+    Likely typing errors (kept as listed)
+      Unit     Listed   Tables  Difference
+      111   5,120,000  512,000  +4,608,000  a wrong number of zeros, or a misplaced decimal point
+      112      78,000  738,000    -660,000  a missing digit
+      113   5,447,000  547,000  +4,900,000  an extra digit
+      116     138,000  738,000    -600,000  one wrong digit
+
+    Exceptions
+      Unit   Listed   Tables  Difference
+      114   738,000  512,000    +226,000  would fit as plan B
+      115   512,000  547,000     -35,000  would fit without sea
+    """
+
+  expect_report(list, report)
+}
+
+test "if most prices are exceptions, the report says not to rely on the pattern" with scenarios {
+  list = """
+    unit,floor,plan,features,price,status
+    101,1,A,,500000,available
+    102,1,A,,500000,available
+    103,1,A,,483000,available
+    104,1,A,,527000,available
+    105,1,A,deck,5000000,available
+    """
+
+  report = """
+    5 apartments: 2 priced by the tables, 3 exceptions, 0 sold at contract prices.
+    Most prices are exceptions, so don't rely on this pattern.
+
+    Base prices
+      Plan     Base     Fit
+      A     500,000  2 of 5
+
+    Floor bands
+      Floors  Premium     Fit
+      1             0  2 of 5
+
+    Feature premiums
+      Feature  Premium     Fit
+      deck           0  0 of 1
+
+    Likely typing errors (kept as listed)
+      Unit     Listed   Tables  Difference
+      105   5,000,000  500,000  +4,500,000  a wrong number of zeros, or a misplaced decimal point
+
+    Exceptions
+      Unit   Listed   Tables  Difference
+      103   483,000  500,000     -17,000
+      104   527,000  500,000     +27,000
+
+    Worth checking
+      - No price that fits the pattern shows the amount for deck.
     """
 
   expect_report(list, report)

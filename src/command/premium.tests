@@ -241,3 +241,35 @@ test "a refused --premium leaves the earlier results in place" with scenarios {
     expect read_file("o/feature_premiums.csv") == "features,premium\ncorner; sea,30000\n"
   })
 }
+
+test "a fixed premium may push a base below zero, and the report says so" with scenarios {
+  list = """
+    unit,floor,plan,features,price,status
+    101,1,A,,500000,available
+    102,1,A,,500000,available
+    103,1,B,terrace,700000,available
+    104,1,B,terrace,700000,available
+    """
+
+  report = """
+    4 apartments: 4 priced by the tables, 0 exceptions, 0 sold at contract prices.
+
+    Base prices
+      Plan      Base     Fit
+      A      500,000  2 of 2
+      B     -100,000  2 of 2
+
+    Floor bands
+      Floors  Premium     Fit
+      1             0  4 of 4
+
+    Feature premiums
+      Feature   Premium     Fit
+      terrace  +800,000  2 of 2  fixed
+
+    Worth checking
+      - The base for plan B isn't above zero.
+    """
+
+  expect_report(list, report, "--premium terrace=800000")
+}

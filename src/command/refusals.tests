@@ -27,3 +27,18 @@ test "a list in two currencies is refused" with scenarios {
 
   expect_bad_list(list, "the prices aren't in one currency: line 2 has $, and line 4 has €")
 }
+
+test "a repeated unit is refused even if it's sold, along with any other bad row" with scenarios {
+  list = """
+    unit,floor,plan,features,price,status
+    1a,1,A,,500000,available
+    2a,PH,A,,500000,available
+    1A,1,A,,500000,sold
+    """
+
+  expect_bad_list(
+    list,
+    "line 3: the floor \"PH\" isn't a whole number or G\n"
+      + "premiums: list.csv: line 4: unit 1A is also on line 2",
+  )
+}

@@ -1,6 +1,6 @@
 // What --out saves, and what it may replace.
 import server/scenarios { CommandResult, check_all_or_nothing, read_file, run_command, write_file }
-import /src/main { refusal, tower, with_tool }
+import /src/main { expect_report, refusal, tower, with_tool }
 
 test "writes the tables and overrides" with scenarios {
   with_tool(() => {
@@ -73,4 +73,54 @@ test "two runs at once never mix their results" with scenarios {
   with_tool(
     () => scenarios.check_concurrent("in -o o --replace", "other -o o --replace", busy: busy)
   )
+}
+
+const studios = """
+  Apt;Level;Layout;List Price;Availability
+  B1;-1;Studio;$300,000.50;For Sale
+  B2;-1;Studio;300000.50;
+  G1;G;Studio;$310,000.75;Reserved
+  G2;G;Studio;310000.75;Held
+  101;1;Studio;299000;Under Contract
+  201;2;Studio;325000.50;Available
+  202;2;Studio;325000.50;Unsold
+  """
+
+test "a list with semicolons, other headings, cents and a basement is saved exactly"
+    with scenarios {
+  report = """
+    7 apartments: 6 priced by the tables, 0 exceptions, 1 sold at contract prices.
+
+    Base prices
+      Plan          Base     Fit
+      Studio  300,000.50  6 of 6
+
+    Floor bands
+      Floors     Premium     Fit
+      -1               0  2 of 2
+      0 to 1  +10,000.25  2 of 2  no evidence above floor 0
+      2          +25,000  2 of 2
+    """
+
+  expect_report(studios, report, saved: [
+    ("base_prices.csv", "plan,base_price\nStudio,300000.50\n"),
+    ("overrides.csv", "unit,price,reason\n101,299000,sold\n"),
+  ])
+}
+
+test "even a run on the same list needs --replace, which leaves no old row" with scenarios {
+  with_tool(() => {
+    write_file("studios", studios)
+    expect run_command("studios -o o").exit_code == 0
+    expect run_command("studios -o o") == refusal(
+      3,
+      "can't save to o: the folder holds earlier results; add --replace to replace them",
+    )
+    expect read_file("o/base_prices.csv") == "plan,base_price\nStudio,300000.50\n"
+    expect read_file("o/overrides.csv") == "unit,price,reason\n101,299000,sold\n"
+
+    expect run_command("other -o o --replace").exit_code == 0
+    expect read_file("o/base_prices.csv") == "plan,base_price\nB,7\n"
+    expect read_file("o/overrides.csv") == "unit,price,reason\n"
+  })
 }
