@@ -3,28 +3,25 @@ import ./fixed_premiums { Fixed }
 import ./infer
 import ./report
 import ./sheet
-import ./towers { Shape, fix, list_of, summary }
+import ./towers { Shape, fix, list_of, times }
 
-// The tables by plan, and then the units that have overrides.
-fn found(rows: [Text], fixed: [Fixed] = []) -> (Text, Text) {
-  pricing = infer.recast(list_of(rows), is_by_plan: true, fixed: fixed)
-  (summary(pricing.tables), pricing.overrides.keys().join(" "))
+fn found_by_plan(rows: [Text], fixed: [Fixed] = []) -> (Text, Text) {
+  towers.found(rows, fixed, is_by_plan: true)
 }
-
-fn times(count: Size, rows: [Text]) -> List<Text> { rows.flat_map(row => List.filled(count, row)) }
 
 test "one odd price stays an exception, but two that agree earn a premium" {
   rest = times(3, ["1,A,,500", "1,A,sea,530", "1,B,,700"])
-  expect found(rest + ["1,B,sea,760"]) == ("A=500 B=700 | 1..1=0 | sea=30", "10")
-  expect found(rest + times(2, ["1,B,sea,760"])) == ("A=500 B=700 | 1..1=0 | sea=30 (B 60)", "")
+  expect found_by_plan(rest + ["1,B,sea,760"]) == ("A=500 B=700 | 1..1=0 | sea=30", "10")
+  expect found_by_plan(rest + times(2, ["1,B,sea,760"]))
+    == ("A=500 B=700 | 1..1=0 | sea=30 (B 60)", "")
 }
 
 test "an own premium may be a discount or 0" {
-  expect found(times(2, ["1,A,,500", "1,A,sea,530", "1,B,,700", "1,B,sea,690"]))
+  expect found_by_plan(times(2, ["1,A,,500", "1,A,sea,530", "1,B,,700", "1,B,sea,690"]))
     == ("A=500 B=700 | 1..1=0 | sea=30 (B -10)", "")
 
   // A shared premium of 0 counts nothing, so it takes two plans to outweigh that.
-  expect found(times(2, [
+  expect found_by_plan(times(2, [
     "1,A,,500", "1,A,sea,500", "1,B,,700", "1,B,sea,730", "1,C,,900", "1,C,sea,930",
   ])) == ("A=500 B=700 C=900 | 1..1=0 | sea=30 (A 0)", "")
 }
@@ -36,19 +33,19 @@ test "in a tie, the plan with the most for sale keeps the shared premium, and th
   ])
 
   bases = "A=500 B=700 C=800 D=900 | 1..1=0"
-  expect found(rows).0 == "{bases} | sea=30 (B 60) (C 60)"
-  expect found(rows + times(3, ["1,C,,800,sold"])).0 == "{bases} | sea=30 (B 60) (C 60)"
-  expect found(rows + ["1,C,,800"]).0 == "{bases} | sea=60 (A 30) (D 30)"
+  expect found_by_plan(rows).0 == "{bases} | sea=30 (B 60) (C 60)"
+  expect found_by_plan(rows + times(3, ["1,C,,800,sold"])).0 == "{bases} | sea=30 (B 60) (C 60)"
+  expect found_by_plan(rows + ["1,C,,800"]).0 == "{bases} | sea=60 (A 30) (D 30)"
 }
 
 test "a premium that saves no exception isn't given, even if it's simpler" {
   // Sharing takes a rise and a drop, for 55, where B's own premium counts 35.
   rows = times(2, ["1,A,,500", "1,A,sea,530", "1,B,,700", "2,B,sea,760", "3,A,,500"])
-  expect found(rows) == ("A=500 B=700 | 1..1=0 2..2=30 3..3=0 | sea=30", "")
+  expect found_by_plan(rows) == ("A=500 B=700 | 1..1=0 2..2=30 3..3=0 | sea=30", "")
 }
 
 test "own bands have their own boundaries, and each set spans the floors that use it" {
-  expect found(times(2, [
+  expect found_by_plan(times(2, [
     "3,A,,500", "4,A,,500", "5,A,,510", "6,A,,510", "7,A,,510", "8,A,,510",
     "1,B,,700", "4,B,,700", "6,B,,700", "7,B,,733", "9,B,,733",
   ])) == ("A=500 B=700 | 3..4=0 5..8=10 (B 1..6=0 7..9=33) |", "")
@@ -56,15 +53,16 @@ test "own bands have their own boundaries, and each set spans the floors that us
 
 test "a plan that doesn't rise with the rest has one band of its own" {
   rest = times(3, ["1,A,,500", "2,A,,510"]) + times(2, ["1,B,,700"])
-  expect found(rest + ["2,B,,700"]) == ("A=500 B=700 | 1..1=0 2..2=10 |", "9")
-  expect found(rest + times(2, ["2,B,,700"])) == ("A=500 B=700 | 1..1=0 2..2=10 (B 1..2=0) |", "")
+  expect found_by_plan(rest + ["2,B,,700"]) == ("A=500 B=700 | 1..1=0 2..2=10 |", "9")
+  expect found_by_plan(rest + times(2, ["2,B,,700"]))
+    == ("A=500 B=700 | 1..1=0 2..2=10 (B 1..2=0) |", "")
 }
 
 test "two plans that agree keep the shared bands, and otherwise the one with the most for sale" {
   rows = times(3, ["1,B,,700", "2,B,,720", "1,A,,500", "2,A,,510"])
-  expect found(rows).0 == "A=500 B=700 | 1..1=0 2..2=10 (B 1..1=0 2..2=20) |"
-  expect found(rows + ["1,B,,700"]).0 == "A=500 B=700 | 1..1=0 2..2=20 (A 1..1=0 2..2=10) |"
-  expect found(rows + ["1,B,,700"] + times(2, ["1,C,,900", "2,C,,910"])).0
+  expect found_by_plan(rows).0 == "A=500 B=700 | 1..1=0 2..2=10 (B 1..1=0 2..2=20) |"
+  expect found_by_plan(rows + ["1,B,,700"]).0 == "A=500 B=700 | 1..1=0 2..2=20 (A 1..1=0 2..2=10) |"
+  expect found_by_plan(rows + ["1,B,,700"] + times(2, ["1,C,,900", "2,C,,910"])).0
     == "A=500 B=700 C=900 | 1..1=0 2..2=10 (B 1..1=0 2..2=20) |"
 }
 
@@ -97,7 +95,7 @@ test "any list is reproduced exactly and can be reported, and never has more exc
 test "plans at the furthest floors can have their own bands" {
   low = Int.min_value()
   high = Int.max_value()
-  expect found(times(3, [
+  expect found_by_plan(times(3, [
     "{low},A,,500",
     "0,A,,510",
     "1,A,,520",
@@ -113,16 +111,18 @@ test "plans at the furthest floors can have their own bands" {
 
 test "a lone price with no premium can hand the shared one to its plan, at 0" {
   // That counts 35, against 10 for a shared premium and 30 for the exception.
-  expect found(times(3, ["1,A,,500", "1,A,sea,530", "1,B,,700"]) + ["1,B,sea,700"])
+  expect found_by_plan(times(3, ["1,A,,500", "1,A,sea,530", "1,B,,700"]) + ["1,B,sea,700"])
     == ("A=500 B=700 | 1..1=0 | sea=0 (A 30)", "")
 }
 
 test "every plan pays a fixed premium, and may still have its own for another feature" {
   rows = times(3, ["1,A,,500", "1,A,deck,550", "1,A,sea,530", "1,B,,700"])
     + times(2, ["1,B,sea,760", "1,B,deck,771"])
-  expect found(rows) == ("A=500 B=700 | 1..1=0 | deck=50 (B 71) sea=30 (B 60)", "")
-  expect found(rows, [fix("deck", 50)]) == ("A=500 B=700 | 1..1=0 | deck=50 sea=30 (B 60)", "15 16")
-  expect found(rows, [fix("sea", 30)]) == ("A=500 B=700 | 1..1=0 | deck=50 (B 71) sea=30", "13 14")
+  expect found_by_plan(rows) == ("A=500 B=700 | 1..1=0 | deck=50 (B 71) sea=30 (B 60)", "")
+  expect found_by_plan(rows, [fix("deck", 50)])
+    == ("A=500 B=700 | 1..1=0 | deck=50 sea=30 (B 60)", "15 16")
+  expect found_by_plan(rows, [fix("sea", 30)])
+    == ("A=500 B=700 | 1..1=0 | deck=50 (B 71) sea=30", "13 14")
 }
 
 test "the count without --by-plan goes by the fixed premium too" {

@@ -3,7 +3,7 @@ import ./exceptions
 import ./fixed_premiums { Fixed }
 import ./infer
 import ./modular
-import ./towers { Shape, fix, list_of }
+import ./towers { Shape, fix, list_of, times }
 
 fn doubts_about(rows: [Text], is_by_plan: Bool = false, fixed: [Fixed] = []) -> List<Text> {
   list = list_of(rows)
@@ -11,22 +11,19 @@ fn doubts_about(rows: [Text], is_by_plan: Bool = false, fixed: [Fixed] = []) -> 
   find(pricing.tables, exceptions.fitting(list, pricing))
 }
 
-// With every row twice, each price is confirmed.
-fn twice(rows: [Text]) -> List<Text> { rows + rows }
-
 test "a well supported pattern raises no doubts" {
   expect doubts_about(["1,A,,500", "1,A,sea,530", "2,A,,510", "2,A,sea,540"]).is_empty()
 }
 
 test "names the amounts that can't be separated" {
-  expect doubts_about(twice(["1,A,,500", "1,B,sea,730"]))
+  expect doubts_about(times(2, ["1,A,,500", "1,B,sea,730"]))
     == ["The list can't separate the amounts for sea, plan B. Another split would fit too."]
-  expect doubts_about(twice(["1,A,east,500", "1,A,west,520"]))
+  expect doubts_about(times(2, ["1,A,east,500", "1,A,west,520"]))
     == ["The list can't separate the amounts for east, west, plan A. Another split would fit too."]
 }
 
 test "a feature of all the upper floors may be a floor premium" {
-  expect doubts_about(twice(["1,A,,500", "2,A,sea,530", "3,A,sea,540"]))
+  expect doubts_about(times(2, ["1,A,,500", "2,A,sea,530", "3,A,sea,540"]))
     == ["The amount for sea may be a floor premium, since every apartment on its floors has it."]
 }
 
@@ -41,13 +38,13 @@ test "a feature that only an exception has is unpriced" {
 }
 
 test "a base that isn't positive is pointed out" {
-  expect doubts_about(twice(["1,A,,500", "2,A,,600", "2,B,,90"]))
+  expect doubts_about(times(2, ["1,A,,500", "2,A,,600", "2,B,,90"]))
     == ["The base for plan B isn't above zero."]
 }
 
 test "spots a misspelled plan or feature" {
-  usual = twice(twice(["1,2B,,500", "1,2B,sea view,530"]))
-  expect doubts_about(usual + twice(["1,2b,,500", "1,2C,,500", "1,2B,sea veiw,530"])) == [
+  usual = times(4, ["1,2B,,500", "1,2B,sea view,530"])
+  expect doubts_about(usual + times(2, ["1,2b,,500", "1,2C,,500", "1,2B,sea veiw,530"])) == [
     "The plan \"2b\" may be a typing error for \"2B\", which costs the same.",
     "The feature \"sea veiw\" may be a typing error for \"sea view\", which costs the same.",
   ]
@@ -57,12 +54,12 @@ const plan_a: List<Text> = ["1,A,,500", "1,A,sea,530", "2,A,,510", "2,A,sea,540"
 
 // The doubts about a tower in which A has the shared amounts, and these rows are given as well.
 fn doubts_by_plan(rows: [Text]) -> List<Text> {
-  doubts_about(twice(twice(plan_a)) + rows, is_by_plan: true)
+  doubts_about(times(4, plan_a) + rows, is_by_plan: true)
 }
 
 // The search has no reason to choose these tables, so they're made by hand.
 test "own amounts are named with their plan" {
-  list = list_of(twice(plan_a + ["1,B,,700", "2,B,sea,790"]))
+  list = list_of(times(2, plan_a + ["1,B,,700", "2,B,sea,790"]))
   var tables = infer.recast(list_of(plan_a)).tables, own_bands = Bands.new()
   own_bands.add_floor(1, 0)
   own_bands.add_floor(2, 40)
@@ -76,35 +73,35 @@ test "own amounts are named with their plan" {
 }
 
 test "an own amount that rests on one price is pointed out" {
-  expect doubts_by_plan(twice(["1,B,,700", "2,B,,750"]) + ["3,B,,790"])
+  expect doubts_by_plan(times(2, ["1,B,,700", "2,B,,750"]) + ["3,B,,790"])
     == ["An amount rests on one price alone, so a typing error would go unseen in: 25."]
 }
 
 test "a premium may be a floor premium if it fills whole floors of a plan with its own bands" {
-  plan_b = twice(["1,B,,700", "2,B,,750"])
-  expect doubts_by_plan(plan_b + twice(["3,B,deck,790"]))
+  plan_b = times(2, ["1,B,,700", "2,B,,750"])
+  expect doubts_by_plan(plan_b + times(2, ["3,B,deck,790"]))
     == ["The amount for deck may be a floor premium, since every apartment on its floors has it."]
 
   // A shows what the view is worth.
-  expect doubts_by_plan(plan_b + twice(["3,B,sea,780"])) == []
+  expect doubts_by_plan(plan_b + times(2, ["3,B,sea,780"])) == []
 }
 
 test "a misspelling costs the same by the amounts that the plan really gets" {
-  plan_b = twice(twice(["1,B,,700", "1,B,sea,760", "2,B,,710", "2,B,sea,770"]))
-  expect doubts_by_plan(plan_b + twice(["1,b,sea,760"]))
+  plan_b = times(4, ["1,B,,700", "1,B,sea,760", "2,B,,710", "2,B,sea,770"])
+  expect doubts_by_plan(plan_b + times(2, ["1,b,sea,760"]))
     == ["The plan \"b\" may be a typing error for \"B\", which costs the same."]
-  expect doubts_by_plan(plan_b + twice(["1,b,sea,730"])) == []
-  expect doubts_by_plan(plan_b + twice(["1,B,seaa,760"]))
+  expect doubts_by_plan(plan_b + times(2, ["1,b,sea,730"])) == []
+  expect doubts_by_plan(plan_b + times(2, ["1,B,seaa,760"]))
     == ["The feature \"seaa\" may be a typing error for \"sea\", which costs the same."]
-  expect doubts_by_plan(plan_b + twice(["1,B,seaa,730"])) == []
+  expect doubts_by_plan(plan_b + times(2, ["1,B,seaa,730"])) == []
 }
 
 test "a fixed premium is known, and so is what it settles" {
   rows: List<Text> = each(
-    twice(["1,A,,500", "1,B,sea,730"]),        // It can't be separated from B's base.
+    times(2, ["1,A,,500", "1,B,sea,730"]),     // It can't be separated from B's base.
     ["1,A,,500", "1,A,,500", "1,A,sea,5000"],  // No price shows it.
     ["1,A,,500", "1,A,,500", "1,A,sea,530"],   // It rests on one price.
-    twice(["1,A,,500", "2,A,sea,530"]),        // It may be a floor premium.
+    times(2, ["1,A,,500", "2,A,sea,530"]),     // It may be a floor premium.
   )
 
   is_by_plan = each(false, true)
@@ -114,16 +111,16 @@ test "a fixed premium is known, and so is what it settles" {
 
 test "the amounts beside a fixed premium can still be in doubt" {
   sea = [fix("sea", 30)]
-  expect doubts_about(twice(["1,A,,500", "1,A,sea,530", "1,B,deck;sea,790"]), fixed: sea)
+  expect doubts_about(times(2, ["1,A,,500", "1,A,sea,530", "1,B,deck;sea,790"]), fixed: sea)
     == ["The list can't separate the amounts for deck, plan B. Another split would fit too."]
   expect doubts_about(["1,A,,500", "1,A,,500", "1,PH,sea,900"], fixed: sea)
     == ["An amount rests on one price alone, so a typing error would go unseen in: 3."]
-  expect doubts_about(twice(["1,A,,500", "1,B,sea,20"]), fixed: sea)
+  expect doubts_about(times(2, ["1,A,,500", "1,B,sea,20"]), fixed: sea)
     == ["The base for plan B isn't above zero."]
 }
 
 test "a misspelling of a fixed feature is still spotted" {
-  rows = twice(twice(["1,A,,500", "1,A,sea view,530"]) + ["1,A,sea veiw,530"])
+  rows = times(2, times(2, ["1,A,,500", "1,A,sea view,530"]) + ["1,A,sea veiw,530"])
   expect doubts_about(rows, fixed: [fix("sea view", 30)])
     == ["The feature \"sea veiw\" may be a typing error for \"sea view\", which costs the same."]
 }
@@ -225,7 +222,10 @@ test "every band that could as well begin inside another is reported, with what 
 
 type Few = Int where 0 <= it < 4
 
-test "that holds for any small list" (rows: List<(Few, Few, Few, Few)>, is_by_plan: Bool) {
+test "in any small list, every band that could begin inside another is reported" (
+  rows: List<(Few, Few, Few, Few)>,
+  is_by_plan: Bool,
+) {
   if rows.is_empty() { return }
   list = list_of(rows.map(((floor, plan, view, price)) => "{floor},P{plan},v{view},{500 + price}"))
   expect_every_split_reported(list, is_by_plan, [])
@@ -236,13 +236,13 @@ fn new_band(moving: Str, start: Str) -> Text {
 }
 
 test "a new band is named by its lowest price that fits, along with any band that would move" {
-  rows = twice(["1,A,,500", "4,A,sea,560", "4,A,city,535", "5,A,sea,570", "5,A,city,545"])
+  rows = times(2, ["1,A,,500", "4,A,sea,560", "4,A,city,535", "5,A,sea,570", "5,A,city,545"])
   expect doubts_about(rows + ["2,A,sea,9,sold", "3,A,sea,5600"])
     == [new_band("city, sea, floor band 5", "floor 4")]
 }
 
 test "new bands go from the lowest floor up, just before the prices that nothing confirms" {
-  expect doubts_about(["3,C,,900"] + twice(["2,B,,700", "1,A,,500", "1,D,deck,600"])) == [
+  expect doubts_about(["3,C,,900"] + times(2, ["2,B,,700", "1,A,,500", "1,D,deck,600"])) == [
     "The list can't separate the amounts for deck, plan D. Another split would fit too.",
     new_band("plan B, plan C", "floor 2"),
     new_band("plan C", "floor 3"),
@@ -251,25 +251,25 @@ test "new bands go from the lowest floor up, just before the prices that nothing
 }
 
 test "a plan's own new band is named with the plan, after the shared ones" {
-  plan_b = twice([
+  plan_b = times(2, [
     "1,B,,700", "2,B,deck,720", "2,B,park,730", "3,B,deck,790", "3,B,park,800", "4,B,deck,790",
   ])
-  expect doubts_by_plan(plan_b + twice(["4,C,,900"])) == [
+  expect doubts_by_plan(plan_b + times(2, ["4,C,,900"])) == [
     new_band("plan C", "floor 4"),
     new_band("deck, park, floor band 3 to 4 (plan B)", "floor 2 (plan B)"),
   ]
 }
 
 test "a fixed premium doesn't move to make room for a new band" {
-  rows = twice(["1,A,,500", "2,A,sea,560", "2,A,city,535"])
+  rows = times(2, ["1,A,,500", "2,A,sea,560", "2,A,city,535"])
   expect doubts_about(rows) == [new_band("city, sea", "floor 2")]
   expect doubts_about(rows, fixed: [fix("sea", 60)]) == []
 }
 
 test "one feature is named with a new band if a base would move too, or if nothing else says so" {
-  expect doubts_about(twice(["1,A,garden,530", "2,A,,500"])) == [
+  expect doubts_about(times(2, ["1,A,garden,530", "2,A,,500"])) == [
     new_band("garden, plan A", "floor 2"),
     "The amount for garden may be a floor premium, since every apartment on its floors has it.",
   ]
-  expect doubts_about(twice(["1,A,,500", "2,A,sea,500"])) == [new_band("sea", "floor 2")]
+  expect doubts_about(times(2, ["1,A,,500", "2,A,sea,500"])) == [new_band("sea", "floor 2")]
 }

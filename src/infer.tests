@@ -1,12 +1,6 @@
 import ./modular
 import ./money { Money }
-import ./towers { Shape, fix, list_of, summary }
-
-// The tables, and then the units that have overrides.
-fn found(rows: [Text], fixed: [Fixed] = []) -> (Text, Text) {
-  pricing = recast(list_of(rows), fixed: fixed)
-  (summary(pricing.tables), pricing.overrides.keys().join(" "))
-}
+import ./towers { Shape, fix, found, list_of, summary }
 
 test "finds bases, bands and a premium, and isolates an exception" {
   expect found([
@@ -204,7 +198,7 @@ const thin_shapes: List<Shape> = [
   Shape { floors: 10, stacks: 4, plans: 3, scattered_features: 16, percent_odd: 8 },
 ]
 
-test "that holds for a small list with nearly as many amounts as prices" {
+test "a small list with nearly as many amounts as prices gets tables as simple as its own" {
   set_time_limit(120s)
   tower = towers.build(thin_shapes[each(0..thin_shapes.size)], each(0..8))
   expect complexity(recast(tower.list).tables, tower.list) <= complexity(tower.tables, tower.list)
@@ -229,8 +223,8 @@ test "by plan, the tables are at least as simple as those that a hard list was b
   set_time_limit(120s)
   shape = shapes_by_plan[each(0..shapes_by_plan.size)]
   tower = towers.build(Shape { ..shape, percent_odd: 8, percent_sold: 20 }, each(0..10))
-  found = recast(tower.list, is_by_plan: true).tables
-  expect complexity(found, tower.list) <= complexity(tower.tables, tower.list)
+  inferred = recast(tower.list, is_by_plan: true).tables
+  expect complexity(inferred, tower.list) <= complexity(tower.tables, tower.list)
 }
 
 const shapes_with_one_stack_each: List<Shape> = [
@@ -238,7 +232,7 @@ const shapes_with_one_stack_each: List<Shape> = [
   Shape { floors: 10, stacks: 5, plans: 5, stack_features: 3, band_height: 3 },
 ]
 
-test "that holds even if no plan has two apartments on a floor to compare" {
+test "by plan, the tables are as simple as a list's own, even with one stack for each plan" {
   set_time_limit(120s)
   shape = Shape {
     ..shapes_with_one_stack_each[each(0..shapes_with_one_stack_each.size)],
@@ -249,8 +243,8 @@ test "that holds even if no plan has two apartments on a floor to compare" {
   }
 
   tower = towers.build(shape, each(0..4))
-  found = recast(tower.list, is_by_plan: true).tables
-  expect complexity(found, tower.list) <= complexity(tower.tables, tower.list)
+  inferred = recast(tower.list, is_by_plan: true).tables
+  expect complexity(inferred, tower.list) <= complexity(tower.tables, tower.list)
 }
 
 test "a fixed premium comes out of the base or the band that it can't be told from" {
@@ -316,8 +310,8 @@ fn expect_simple_tables_around(tower: towers.Tower, is_by_plan: Bool, errors: [I
     fixed.push(fix(extra.features[0], extra.premium.units / 100))
   }
 
-  found = recast(tower.list, is_by_plan, fixed).tables
-  expect complexity(found, tower.list) <= complexity(planted, tower.list)
+  inferred = recast(tower.list, is_by_plan, fixed).tables
+  expect complexity(inferred, tower.list) <= complexity(planted, tower.list)
 }
 
 test "around a fixed premium, right or wrong, the tables are as simple as a list's own" {
@@ -328,7 +322,7 @@ test "around a fixed premium, right or wrong, the tables are as simple as a list
   expect_simple_tables_around(tower, is_by_plan, [each(0, 7000)])
 }
 
-test "that holds by plan with many features, even if two wrong premiums miss half the prices" {
+test "by plan, the tables stay simple even if two wrong fixed premiums miss half the prices" {
   set_time_limit(120s)
   shape = Shape {
     floors: 30,

@@ -3,6 +3,7 @@ import random
 import ./apartments { Apartment, PriceList }
 import ./bands { Bands }
 import ./fixed_premiums { Amount, Fixed }
+import ./infer
 import ./money { Money }
 import ./sheet
 import ./tables { FeaturePremium, Tables }
@@ -15,6 +16,17 @@ pub fn list_of(rows: [Text]) -> PriceList {
   }
 
   sheet.parse(text).list
+}
+
+// Repeats each row. A price that's there at least twice is confirmed.
+pub fn times(count: Size, rows: [Text]) -> List<Text> {
+  rows.flat_map(row => List.filled(count, row))
+}
+
+// The summary of the tables that these rows get, and then the units that have overrides.
+pub fn found(rows: [Text], fixed: [Fixed] = [], is_by_plan: Bool = false) -> (Text, Text) {
+  pricing = infer.recast(list_of(rows), is_by_plan, fixed)
+  (summary(pricing.tables), pricing.overrides.keys().join(" "))
 }
 
 pub fn fix(feature: Str, amount: Amount) -> Fixed {
