@@ -78,7 +78,7 @@ test "a view, bands or a rise on every floor that's priced by plan leaves no exc
   list = towers.build(shape, each(0..10)).list
   pricing = infer.recast(list, is_by_plan: true)
   expect pricing.overrides.keys().all(unit => list[unit].is_sold)
-  expect pricing.exceptions_if_shared is some(count) and count > 10
+  expect pricing.exceptions_without.by_plan is some(count) and count > 10
 }
 
 test "any list is reproduced exactly and can be reported, and never has more exceptions" (
@@ -127,6 +127,6 @@ test "every plan pays a fixed premium, and may still have its own for another fe
 
 test "the count without --by-plan goes by the fixed premium too" {
   list = list_of(times(3, ["1,A,,500"]) + times(2, ["1,A,sea,530"]))
-  expect infer.recast(list, true).exceptions_if_shared == 0
-  expect infer.recast(list, true, [fix("sea", 25)]).exceptions_if_shared == 2
+  expect infer.recast(list, true).exceptions_without.by_plan == 0
+  expect infer.recast(list, true, [fix("sea", 25)]).exceptions_without.by_plan == 2
 }

@@ -12,19 +12,19 @@ import ./tables { FeaturePremium, Tables, are_disjoint, has_plain_names }
 
 pub data File { name: Text, contents: Text }
 
-pub fn files(list: PriceList, pricing: Pricing, report: Str) -> List<File> {
+// With `has_plans`, the bands and premiums have a plan column, even if no plan has its own.
+pub fn files(list: PriceList, pricing: Pricing, report: Str, has_plans: Bool) -> List<File> {
   proved require pricing.matches(list), has_plain_names(pricing.tables.extras)
   proved require are_disjoint(pricing.tables.extras)
   proved require every _, apartment in list {
     apartment.is_sold or pricing.tables.covers(apartment)
   }
 
-  proved require pricing.exceptions_if_shared is not none or pricing.tables.is_all_shared()
+  proved require has_plans or pricing.tables.is_all_shared()
   claim sales_system.load(result).is_right_for(list)
   claim shows_shared_premiums(sales_system.load(result), pricing.tables.extras)
 
   tables = pricing.tables
-  has_plans = pricing.exceptions_if_shared is not none
   bands = band_rows(tables)
   extras = extra_rows(tables.extras)
   written: List<File> = [

@@ -11,7 +11,8 @@ test "saves cents, discounts, basements and awkward names exactly" {
     e",7,B,,0.10,sold
     """).list
 
-  expect files(list, infer.recast(list), "a report").map(file => (file.name, file.contents)) == [
+  saved = files(list, infer.recast(list), "a report", has_plans: false)
+  expect saved.map(file => (file.name, file.contents)) == [
     ("base_prices.csv", "plan,base_price\n\"=1+1, \"\"L\"\" west\",100.05\n"),
     ("floor_bands.csv", "from_floor,to_floor,premium\n-2,-1,0\n0,0,10\n"),
     ("feature_premiums.csv", "features,premium\n\"6\"\" step\",-0.50\n"),
@@ -35,7 +36,8 @@ test "by plan, own amounts follow the shared ones, in the order of the base pric
   }
 
   list = sheet.parse(text).list
-  saved = files(list, infer.recast(list, is_by_plan: true), "").map(file => file.contents)
+  pricing = infer.recast(list, is_by_plan: true)
+  saved = files(list, pricing, "", has_plans: true).map(file => file.contents)
   expect saved[1].trim_end() == """
     from_floor,to_floor,premium,plan
     0,0,0,

@@ -5,8 +5,9 @@ import ./by_plan
 import ./compare
 import ./features
 import ./fixed_premiums { Fixed, are_kept, are_usable }
+import ./linear { Vector }
 import ./model { Model }
-import ./pricing { Pricing }
+import ./pricing { ExceptionsWithout, Pricing }
 import ./rough_fit
 import ./simplify { Search }
 import ./tables { Tables }
@@ -38,16 +39,15 @@ pub fn recast(list: PriceList, is_by_plan: Bool = false, fixed: [Fixed] = []) ->
 
   claim tables.are_disjoint(result.tables.extras)
   claim if are_usable(fixed, apartments.for_sale(list)) { are_kept(fixed, result.tables.extras) }
-  claim (result.exceptions_if_shared is not none) == is_by_plan
+  claim (result.exceptions_without.by_plan is not none) == is_by_plan
   claim is_by_plan or result.tables.is_all_shared()
   claim identical(
-    (result.tables, result.exceptions_if_shared, result.exceptions_if_unfixed),
+    Choice { tables: result.tables, exceptions_without: result.exceptions_without },
     choose_tables(apartments.for_sale(list), is_by_plan, fixed),
   )
 
-  (chosen, exceptions_if_shared, exceptions_if_unfixed) =
-    choose_tables(apartments.for_sale(list), is_by_plan, fixed)
-  Pricing { ..pricing.with_overrides(chosen, list), exceptions_if_shared, exceptions_if_unfixed }
+  choice = choose_tables(apartments.for_sale(list), is_by_plan, fixed)
+  pricing.with_overrides(choice.tables, list, choice.exceptions_without)
 }
 
 // Two lists that differ only in their sold apartments get the same tables.
@@ -72,7 +72,7 @@ pub proof fn by_plan_is_better_or_the_same(list: PriceList, fixed: [Fixed]) {
   spec for_sale = list.values().filter(each => not each.is_sold)
   claim if recast(list, false, fixed) returns shared {
     if recast(list, true, fixed) returns own {
-      own.exceptions_if_shared == shared.tables.miss_count(for_sale)
+      own.exceptions_without.by_plan == shared.tables.miss_count(for_sale)
         and (own.tables.miss_count(for_sale) < shared.tables.miss_count(for_sale)
           or identical(own.tables, shared.tables))
     }
@@ -84,80 +84,103 @@ pub proof fn count_without_fixed_is_true(list: PriceList, is_by_plan: Bool, fixe
   spec for_sale = list.values().filter(each => not each.is_sold)
   claim if recast(list, is_by_plan, fixed) returns with_fixed {
     if recast(list, is_by_plan, []) returns without {
-      with_fixed.exceptions_if_unfixed == without.tables.miss_count(for_sale)
+      with_fixed.exceptions_without.premium == without.tables.miss_count(for_sale)
     }
   }
 }
 
-// Returns the tables, the number of exceptions that shared amounts alone would leave if it's by
-// plan, and the number that there would be with nothing fixed.
-fn choose_tables(for_sale: [Apartment], is_by_plan: Bool, fixed: [Fixed]) -> (Tables, Int?, Int?) {
-  claim features.is_grouping(for_sale, result.0.extras.map(extra => extra.features))
-  claim every apartment in for_sale { result.0.covers(apartment) }
-  claim if are_usable(fixed, for_sale) { are_kept(fixed, result.0.extras) }
-  claim (result.1 is not none) == is_by_plan
-  claim is_by_plan or result.0.is_all_shared()
+// The tables are complete for these apartments, and charge the fixed premiums.
+spec fn suits(tables: Tables, for_sale: [Apartment], fixed: [Fixed]) -> Bool {
+  features.is_grouping(for_sale, tables.extras.map(extra => extra.features))
+    and (every apartment in for_sale { tables.covers(apartment) })
+    and if are_usable(fixed, for_sale) { are_kept(fixed, tables.extras) }
+}
 
-  // A fixed premium that many prices disagree with misleads the estimates. So each search with
-  // fixed premiums also goes on from the tables that the list gets by itself.
-  unfixed = find_tables(for_sale, [], [])
-  shared = if fixed.is_empty() { unfixed } else { find_tables(for_sale, fixed, [unfixed]) }
-  if not is_by_plan { return (shared, none, unfixed.misses(for_sale)) }
+data Choice { tables: Tables, exceptions_without: ExceptionsWithout }
 
-  own_unfixed = find_by_plan(for_sale, [], [unfixed])
-  own = if fixed.is_empty() {
-    own_unfixed
+fn choose_tables(for_sale: [Apartment], is_by_plan: Bool, fixed: [Fixed]) -> Choice {
+  claim suits(result.tables, for_sale, fixed)
+  claim (result.exceptions_without.by_plan is not none) == is_by_plan
+  claim is_by_plan or result.tables.is_all_shared()
+
+  // A fixed premium that many prices disagree with misleads the estimates. So the search with fixed
+  // premiums also goes on from the tables that the list gets by itself.
+  unfixed = find_candidates(for_sale, is_by_plan, [], none)
+  candidates = if fixed.is_empty() {
+    copy unfixed
   } else {
-    find_by_plan(for_sale, fixed, [shared, own_unfixed])
+    find_candidates(for_sale, is_by_plan, fixed, unfixed)
   }
 
-  (
-    if own.misses(for_sale) < shared.misses(for_sale) { own } else { shared },
-    shared.misses(for_sale),
-    min(own_unfixed.misses(for_sale), unfixed.misses(for_sale)),
-  )
+  Choice {
+    tables: candidates.best(for_sale),
+    exceptions_without: ExceptionsWithout {
+      by_plan: if is_by_plan { candidates.shared.misses(for_sale) } else { none },
+      premium: unfixed.best(for_sale).misses(for_sale),
+    },
+  }
 }
 
-fn find_by_plan(for_sale: [Apartment], fixed: [Fixed], starts: [Tables]) -> Tables {
-  claim features.is_grouping(for_sale, result.extras.map(extra => extra.features))
-  claim every apartment in for_sale { result.covers(apartment) }
-  claim if are_usable(fixed, for_sale) { are_kept(fixed, result.extras) }
+// The simplest tables with every amount shared, and the simplest by plan if that was asked for.
+data Candidates { shared: Tables, by_plan: Tables? }
 
-  by_plan.simplest(Model.new(for_sale, fixed), starts)
+// The tables by plan are only used if they leave fewer exceptions.
+fn Candidates.best(self, for_sale: [Apartment]) -> Tables {
+  if @by_plan is some(own) and own.misses(for_sale) < @shared.misses(for_sale) { return own }
+  @shared
 }
 
-fn find_tables(for_sale: [Apartment], fixed: [Fixed], drafts: [Tables]) -> Tables {
-  claim features.is_grouping(for_sale, result.extras.map(extra => extra.features))
-  claim every apartment in for_sale { result.covers(apartment) }
-  claim if are_usable(fixed, for_sale) { are_kept(fixed, result.extras) }
-  claim result.is_all_shared()
+// Each search also goes on from the tables of its kind in `draft`.
+fn find_candidates(
+  for_sale: [Apartment],
+  is_by_plan: Bool,
+  fixed: [Fixed],
+  draft: Candidates?,
+) -> Candidates {
+  claim suits(result.shared, for_sale, fixed) and result.shared.is_all_shared()
+  claim if result.by_plan is some(own) { is_by_plan and suits(own, for_sale, fixed) }
 
-  simplest(Model.new(for_sale, fixed), drafts)
+  model = Model.new(for_sale, fixed)
+  shared = simplest(model, if draft is some(earlier) { [earlier.shared] } else { [] })
+  if not is_by_plan { return Candidates { shared, by_plan: none } }
+
+  var starts: List<Tables> = [shared]
+  if draft is some(earlier) and earlier.by_plan is some(own) { starts.push(own) }
+  Candidates { shared, by_plan: by_plan.simplest(model, starts) }
 }
 
-// The search can end at tables that aren't the simplest, so it's run from several estimates.
-// The last is a rough fit, which works where there are too few similar apartments to compare.
-const estimates = 6
+// Where a search begins. A rough fit works where there are too few similar apartments to compare.
+type Start = comparison | rough_fit | draft(Tables)
 
+// Comparisons break their ties at random, so each gives another estimate.
+const comparisons = 5
+
+fn Start.values(self, model: Model, edit rng: random.Rng) -> Vector {
+  match self {
+    :comparison => compare.estimate(model, edit rng)
+    :rough_fit => rough_fit.estimate(model)
+    :draft(tables) => model.values(tables)
+  }
+}
+
+// The search can end at tables that aren't the simplest, so it's run from several starts.
 fn simplest(model: Model, drafts: [Tables]) -> Tables {
   claim model.is_served_by(result)
   claim if model.is_all_shared() { result.is_all_shared() }
 
+  var starts = List.filled(comparisons, Start.comparison)
+  starts.push(:rough_fit)
+  for draft in drafts { starts.push(:draft(draft)) }
+
   search = Search.new(model)
-  results = List.filled_by(estimates + drafts.size, attempt => {
-    var rng = random.new(attempt)  // Fixed seeds give a list the same tables on every run.
-    var values = if attempt < estimates - 1 {
-      compare.estimate(model, edit rng)
-    } else if attempt < estimates {
-      rough_fit.estimate(model)
-    } else {
-      model.values(drafts[attempt - estimates])
-    }
-
+  var results = List<Vector>()
+  for seed, start in starts {
+    var rng = random.new(seed)  // Fixed seeds give a list the same tables on every run.
+    var values = start.values(model, edit rng)
     search.improve(edit values, edit rng)
-    values
-  })
+    results.push(values)
+  }
 
-  best = results.min_by(values => search.cost(values)) else panic("there was an attempt")
+  best = results.min_by(values => search.cost(values)) else panic("there was a start")
   model.tables(search.wander(best))
 }

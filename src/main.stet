@@ -85,7 +85,7 @@ fn main() -> u8 {
   pricing = infer.recast(parsed.list, options.by_plan, fixed)
   account = report.write(parsed, pricing)
   if options.out is some(folder) {
-    files = export.files(parsed.list, pricing, account)
+    files = export.files(parsed.list, pricing, account, has_plans: options.by_plan)
     output.save(options.list.path(), folder.path(), files, options.replace) catch e {
       return complain(not_written, "can't save to {folder.text()}: {e}")
     }

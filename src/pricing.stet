@@ -6,10 +6,13 @@ import ./tables { Tables }
 pub data Pricing {
   tables: Tables,
   overrides: Map<Text, Money>,
-  // If plans were allowed their own amounts, this is how many exceptions there are without any.
-  exceptions_if_shared: Int? = none,
-  // If the tables were inferred, this is how many exceptions there are with no premium fixed.
-  exceptions_if_unfixed: Int? = none,
+  exceptions_without: ExceptionsWithout,
+}
+
+// For the report: how many exceptions the same command would leave without each option.
+pub data ExceptionsWithout {
+  by_plan: Int?,  // This is only counted if the option was given.
+  premium: Int,
 }
 
 // The price that the sales system would quote. An override replaces the whole price.
@@ -29,8 +32,12 @@ pub spec fn Pricing.matches(self, list: PriceList) -> Bool {
 }
 
 // This holds for any tables, so a poor search can only cost extra overrides.
-pub fn with_overrides(take tables: Tables, list: PriceList) -> Pricing {
-  claim identical(result.tables, old tables)
+pub fn with_overrides(
+  take tables: Tables,
+  list: PriceList,
+  exceptions_without: ExceptionsWithout,
+) -> Pricing {
+  claim identical(result.tables, old tables) and result.exceptions_without == exceptions_without
   claim result.matches(list)
   claim every unit, apartment in list { result.quote(unit, apartment) == apartment.price }
   claim every unit, apartment in list {
@@ -48,5 +55,5 @@ pub fn with_overrides(take tables: Tables, list: PriceList) -> Pricing {
     }
   }
 
-  Pricing { tables, overrides }
+  Pricing { tables, overrides, exceptions_without }
 }

@@ -19,7 +19,7 @@ test "only exceptions and sold apartments get overrides" {
   list["sold"] = Apartment { floor: 1, plan: "A", price: 500, is_sold: true }
   list["sold out"] = Apartment { floor: 9, plan: "B", price: 900, is_sold: true }
 
-  pricing = with_overrides(small_tables(), list)
+  pricing = with_overrides(small_tables(), list, ExceptionsWithout { by_plan: none, premium: 1 })
   expect pricing.overrides.keys() == ["odd", "sold", "sold out"]
   for unit, apartment in list { expect pricing.quote(unit, apartment) == apartment.price }
 }

@@ -52,12 +52,13 @@ fn summary(parsed: Sheet, evidence: Evidence, pricing: Pricing) -> Text {
       + "{odd.with_noun("exception", "exceptions")}, {sold.with_commas()} sold at contract prices.",
   ]
 
-  if pricing.exceptions_if_shared is some(count) {
+  if pricing.exceptions_without.by_plan is some(count) {
     lines.push("Without --by-plan: {count.with_noun("exception", "exceptions")}.")
   }
 
-  if pricing.exceptions_if_unfixed is some(count) and count < odd {
-    lines.push("Without --premium: {count.with_noun("exception", "exceptions")}.")
+  unfixed = pricing.exceptions_without.premium
+  if unfixed < odd {
+    lines.push("Without --premium: {unfixed.with_noun("exception", "exceptions")}.")
   }
 
   if evidence.for_sale.is_empty() {
