@@ -1,8 +1,64 @@
-// Why a sold row has no influence on how the others are read, and so none on the tables.
+// What the claims about a spreadsheet mean, and why a sold row has no influence on the tables. The
+// rules are stated afresh here, so that a slip in the code that reads the rows can't change both.
 part of sheet
 
 import /src/fixed_premiums { Fixed }
 import /src/infer
+
+spec fn describes(row: [Text], found: Columns, unit: Str, apartment: Apartment) -> Bool {
+  floor = found.cell(row, :floor)
+  unit == found.cell(row, :unit)
+    and (parsed_int(floor) == apartment.floor
+      or (apartment.floor == 0 and normalized(floor) is "g" | "ground"))
+    and apartment.plan == found.cell(row, :plan)
+    and apartment.is_sold == says_sold(row, found)
+    and money.parse_price(found.cell(row, price_source(row, found))) == apartment.price
+}
+
+// Any one of these cells is enough to mark a sale.
+spec fn says_sold(row: [Text], found: Columns) -> Bool {
+  status = found.cell(row, :status)
+  sold = found.cell(row, :sold)
+  found.cell(row, :contract) != ""
+    or (status != ""
+      and normalized(status) is "sold" | "contracted" | "under contract" | "closed" | "settled")
+    or (sold != "" and normalized(sold) is "yes" | "y" | "true" | "1" | "x")
+}
+
+// An apartment's price comes from its own row, and from the contract price if there is one.
+spec fn price_source(row: [Text], found: Columns) -> columns.Role {
+  if found.cell(row, :contract) == "" { :price } else { :contract }
+}
+
+// No two of the prices that are used have different signs.
+spec fn is_in_one_currency(rows: [Row], found: Columns) -> Bool {
+  every a in rows {
+    every b in rows {
+      first = money.currency_sign(found.cell(a.1, price_source(a.1, found)))
+      second = money.currency_sign(found.cell(b.1, price_source(b.1, found)))
+      first is none or second is none or first == second
+    }
+  }
+}
+
+// Each column is read, or doesn't look like the only record of sales.
+spec fn overlooks_no_sale(rows: [Row], found: Columns) -> Bool {
+  every position in 0..rows[0].1.size {
+    found.reads(position) or not may_hide_sales(rows, found, position)
+  }
+}
+
+spec fn may_hide_sales(rows: [Row], found: Columns, position: Int) -> Bool {
+  heading = normalized(rows[0].1[position])
+  may_hold_contracts = heading.contains("price")
+    and (heading.contains("contract") or heading.contains("sold") or heading.contains("sale"))
+  may_mark_sales = any row in rows {
+    row.1.get(position) is some(cell) and normalized(cell) == "sold"
+  }
+
+  (may_hold_contracts and not found.by_role.has(:contract))
+    or (may_mark_sales and not found.by_role.has(:status) and not found.by_role.has(:sold))
+}
 
 // Two spreadsheets with the same headings and the same rows for sale have the same apartments for
 // sale, and get the same tables.
