@@ -17,11 +17,13 @@ pub table Role | headings: Str {
 
 const required_roles: List<Role> = [:unit, :floor, :plan, :price]
 
-pub data Columns {
-  by_role: Map<Role, Int>,
-  feature_columns: List<(Int, Text)>,  // Each one's position and heading.
-  ignored: List<Int>,
+pub type Columns {
+  pub readonly headings: List<Text>,  // as they were written
+  pub readonly by_role: Map<Role, Int>,
+  pub readonly feature_columns: List<(Int, Text)>,  // Each one's position and heading.
+  pub readonly ignored: List<Int>,
 }
+  claim every _, position in @by_role { 0 <= position < @headings.size }
 
 pub spec fn Columns.has_plain_headings(self) -> Bool {
   every column in @feature_columns { not column.1.bytes.has(';') }
@@ -49,6 +51,7 @@ pub fn normalized(text: Str) -> Text {
 
 // A column called "view" holds features, and so does each one that's in `feature_headings`.
 pub fn find(header: [Text], feature_headings: [Text]) -> Columns {
+  claim if succeeds { identical(result.headings, header) }
   claim if succeeds { result.has_plain_headings() }
 
   // Two feature columns with one heading would be merged.
@@ -73,7 +76,7 @@ pub fn find(header: [Text], feature_headings: [Text]) -> Columns {
   }
 
   wanted = feature_headings.map(heading => normalized(heading))
-  var columns = Columns { by_role: Map(), feature_columns: [], ignored: [] }
+  var columns = Columns { headings: header, by_role: Map(), feature_columns: [], ignored: [] }
   var problems = List<Text>()
   for position, written in header {
     invariant not problems.is_empty() or columns.has_plain_headings()
@@ -143,6 +146,8 @@ fn role_of(heading: Str) -> Role? {
 
   none
 }
+
+pub fn Columns.has_cell_for_each(self, row: [Text]) -> Bool { row.size == @headings.size }
 
 // A column that the spreadsheet doesn't have reads as blank.
 pub fn Columns.cell(self, row: [Text], role: Role) -> Str {

@@ -23,82 +23,72 @@ pub fn parse(text: Str, feature_headings: [Text] = []) -> Sheet {
   }
 
   claim if succeeds {
-    filled_rows(text) returns all
-      and all.size > 0
-      and identical(result.columns, columns.find(all[0].1, feature_headings))
-      and identical(result.list, parse_rows(all[1..], all[0].1.size, result.columns))
-      and ignores_sold_rows(all[1..], all[0].1.size, result.columns, result.list)
+    Grid.read(text, feature_headings) returns grid
+      and identical(result.columns, grid.columns)
+      and identical(result.list, grid.parse_rows())
+      and grid.ignores_sold_rows(result.list)
   }
 
   claim if succeeds {
-    filled_rows(text) returns all and overlooks_no_sale(all, result.columns)
+    Grid.read(text, feature_headings) returns grid and grid.overlooks_no_sale()
   }
 
-  rows = filled_rows(text) catch e { fail Unreadable { problems: ["{e}"] } }
-  (_, header) = rows.first() else fail Unreadable { problems: ["it's empty"] }
-  found = columns.find(header, feature_headings)
-  problems = overlooked_sales(rows, found)
-  list = parse_rows(rows[1..], header.size, found) catch e {
-    fail Unreadable { problems: problems + e.problems }
-  }
-
+  grid = Grid.read(text, feature_headings)
+  problems = grid.overlooked_sales()
+  list = grid.parse_rows() catch e { fail Unreadable { problems: problems + e.problems } }
   if not problems.is_empty() { fail Unreadable { problems } }
-  unused_columns = found.ignored.filter_map(position => column_name(rows, position))
-  missing_contracts = units_missing_contracts(rows[1..], found, list)
-  Sheet { list, columns: found, unused_columns, missing_contracts }
+  missing_contracts = grid.units_missing_contracts(list)
+  Sheet { list, columns: grid.columns, unused_columns: grid.unused_columns(), missing_contracts }
 }
 
-fn parse_rows(rows: [Row], width: Int, found: Columns) -> PriceList {
+fn Grid.parse_rows(self) -> PriceList {
   // Each row is one apartment, so none is lost or overwritten.
   claim if succeeds {
-    result.size == rows.size and every i, entry in result.entry_list() {
-      describes(rows[i].1, found, entry.key, entry.value)
+    result.size == @rows.size and every i, entry in result.entry_list() {
+      describes(@rows[i].cells, @columns, entry.key, entry.value)
     }
   }
 
-  claim if succeeds and found.has_plain_headings() {
+  claim if succeeds and @columns.has_plain_headings() {
     every _, apartment in result { have_no_semicolon(apartment.features) }
   }
 
   claim if succeeds {
-    every row in rows {
-      is_for_sale(row.1, width, found) == not says_sold(row.1, found)
-    }
+    every row in @rows { @is_for_sale(row) == not says_sold(row.cells, @columns) }
   }
 
-  claim if succeeds { is_in_one_currency(rows, found) }
+  claim if succeeds { @is_in_one_currency() }
 
-  claim if succeeds { ignores_sold_rows(rows, width, found, result) }
+  claim if succeeds { @ignores_sold_rows(result) }
 
-  for_sale = rows_for_sale(rows, width, found)
-  flag_columns = find_flag_columns(for_sale, found)
+  for_sale = @rows_for_sale()
+  parser = RowParser.new(@columns, for_sale)
   var list = PriceList(), first_lines = Map<Text, Int>(), problems = List<Text>()
-  for index, (line, row) in rows {
+  for index, row in @rows {
     invariant every unit, _ in list { first_lines.has(unicode.name_key(unit)) }
     invariant not problems.is_empty()
       or (list.size == index and every i, entry in list.entry_list() {
-        describes(rows[i].1, found, entry.key, entry.value)
+        describes(@rows[i].cells, @columns, entry.key, entry.value)
       })
 
     invariant not problems.is_empty() or every i, entry in list.entry_list() {
-      identical(apartment_in(rows[i].1, width, found, flag_columns), some(entry.value))
-        and is_for_sale(rows[i].1, width, found) == not entry.value.is_sold
+      identical(parser.apartment_in(@rows[i].cells), some(entry.value))
+        and @is_for_sale(@rows[i]) == not entry.value.is_sold
     }
 
     spec offered = list.values().filter(each => not each.is_sold)
 
-    invariant not problems.is_empty() or offered.size == count_for_sale(rows, index, width, found)
+    invariant not problems.is_empty() or offered.size == @count_for_sale(index)
     invariant not problems.is_empty() or every k, each in offered {
-      k < for_sale.size
-        and identical(apartment_in(for_sale[k], width, found, flag_columns), some(each))
+      k < for_sale.size and identical(parser.apartment_in(for_sale[k]), some(each))
     }
 
-    (unit, apartment) = parse_row(row, width, found, flag_columns) catch bad {
-      problems.push("line {line}: {bad.problem}")
+    (unit, apartment) = parser.parse(row.cells) catch bad {
+      problems.push("line {row.line}: {bad.problem}")
 
       // A later row that repeats this one's unit has to be mended too.
-      if row.size == width {
-        _ = first_lines.get_or_insert(unicode.name_key(found.cell(row, :unit)), line)
+      if @columns.has_cell_for_each(row.cells) {
+        _ = first_lines.get_or_insert(unicode.name_key(@columns.cell(row.cells, :unit)), row.line)
       }
 
       continue
@@ -106,44 +96,54 @@ fn parse_rows(rows: [Row], width: Int, found: Columns) -> PriceList {
 
     key = unicode.name_key(unit)
     if first_lines.get(key) is some(first_line) {
-      problems.push("line {line}: unit {unit} is also on line {first_line}")
+      problems.push("line {row.line}: unit {unit} is also on line {first_line}")
     } else {
-      first_lines[key] = line
-      prove identical(apartment_in(row, width, found, flag_columns), some(apartment))
-      prove is_for_sale(row, width, found) == not apartment.is_sold
+      first_lines[key] = row.line
+      prove identical(parser.apartment_in(row.cells), some(apartment))
+      prove @is_for_sale(row) == not apartment.is_sold
       spec grown = list.values() + [apartment]
       list[unit] = apartment
       prove not problems.is_empty() or identical(list.values(), grown)
     }
   }
 
-  if currency_problem(rows, width, found) is some(problem) { problems.push(problem) }
-  if rows.is_empty() { problems.push("it has no apartments") }
+  if @currency_problem() is some(problem) { problems.push(problem) }
+  if @rows.is_empty() { problems.push("it has no apartments") }
   if not problems.is_empty() { fail Unreadable { problems } }
   list
 }
 
-fn parse_row(row: [Text], width: Int, found: Columns, flag_columns: Set<Int>) -> (Text, Apartment) {
-  claim if succeeds { describes(row, found, result.0, result.1) }
+// All that's needed to read one row by itself.
+data RowParser {
+  columns: Columns,
+  flag_columns: Set<Int>,  // the positions of the feature columns that hold yes or no
+}
+
+// Sold rows have no say in how a column is read, or they could rename the features in the tables.
+fn RowParser.new(found: Columns, for_sale: [List<Text>]) -> RowParser {
+  RowParser { columns: found, flag_columns: find_flag_columns(for_sale, found) }
+}
+
+// Returns the unit and its apartment.
+fn RowParser.parse(self, cells: [Text]) -> (Text, Apartment) {
+  claim if succeeds { describes(cells, @columns, result.0, result.1) }
 
   // A price with an unquoted comma spills into the next cell, and mustn't be read as its first
   // part.
-  if row.size != width {
-    fail BadRow {
-      problem: "it has {row.size.with_noun("cell", "cells")}, but there are {width} headings",
-    }
+  if not @columns.has_cell_for_each(cells) {
+    count = cells.size.with_noun("cell", "cells")
+    fail BadRow { problem: "it has {count}, but there are {@columns.headings.size} headings" }
   }
 
-  unit = found.cell(row, :unit)
-  plan = found.cell(row, :plan)
+  unit = @columns.cell(cells, :unit)
+  plan = @columns.cell(cells, :plan)
   if unit.is_empty() { fail BadRow { problem: "the unit is blank" } }
   if plan.is_empty() { fail BadRow { problem: "the plan is blank" } }
 
-  floor = parse_floor(found.cell(row, :floor))
-  price = money.parse_price(price_cell(row, found))
-    else fail BadRow { problem: price_problem(row, found) }
-  features = parse_features(row, found, flag_columns)
-  (unit, Apartment { floor, plan, features, price, is_sold: is_sold(row, found) })
+  floor = parse_floor(@columns.cell(cells, :floor))
+  sale = SaleCells.new(cells, @columns)
+  price = sale.price()
+  (unit, Apartment { floor, plan, features: @features(cells), price, is_sold: sale.is_sold() })
 }
 
 fn parse_floor(cell: Str) -> Int {

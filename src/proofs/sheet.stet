@@ -30,34 +30,38 @@ spec fn price_source(row: [Text], found: Columns) -> columns.Role {
   if found.cell(row, :contract) == "" { :price } else { :contract }
 }
 
+spec fn Grid.sign_of(self, row: Row) -> Text? {
+  money.currency_sign(@columns.cell(row.cells, price_source(row.cells, @columns)))
+}
+
 // No two of the prices that are used have different signs.
-spec fn is_in_one_currency(rows: [Row], found: Columns) -> Bool {
-  every a in rows {
-    every b in rows {
-      first = money.currency_sign(found.cell(a.1, price_source(a.1, found)))
-      second = money.currency_sign(found.cell(b.1, price_source(b.1, found)))
+spec fn Grid.is_in_one_currency(self) -> Bool {
+  every a in @rows {
+    every b in @rows {
+      first = @sign_of(a)
+      second = @sign_of(b)
       first is none or second is none or first == second
     }
   }
 }
 
 // Each column is read, or doesn't look like the only record of sales.
-spec fn overlooks_no_sale(rows: [Row], found: Columns) -> Bool {
-  every position in 0..rows[0].1.size {
-    found.reads(position) or not may_hide_sales(rows, found, position)
+spec fn Grid.overlooks_no_sale(self) -> Bool {
+  every position in 0..@columns.headings.size {
+    @columns.reads(position) or not @may_hide_sales(position)
   }
 }
 
-spec fn may_hide_sales(rows: [Row], found: Columns, position: Int) -> Bool {
-  heading = normalized(rows[0].1[position])
+spec fn Grid.may_hide_sales(self, position: Int) -> Bool {
+  heading = normalized(@columns.headings[position])
   may_hold_contracts = heading.contains("price")
     and (heading.contains("contract") or heading.contains("sold") or heading.contains("sale"))
-  may_mark_sales = any row in rows {
-    row.1.get(position) is some(cell) and normalized(cell) == "sold"
+  may_mark_sales = any row in @rows {
+    row.cells.get(position) is some(cell) and normalized(cell) == "sold"
   }
 
-  (may_hold_contracts and not found.by_role.has(:contract))
-    or (may_mark_sales and not found.by_role.has(:status) and not found.by_role.has(:sold))
+  (may_hold_contracts and not @columns.by_role.has(:contract))
+    or (may_mark_sales and not @columns.by_role.has(:status) and not @columns.by_role.has(:sold))
 }
 
 // Two spreadsheets with the same headings and the same rows for sale have the same apartments for
@@ -70,13 +74,10 @@ pub proof fn sold_rows_have_no_influence(
   fixed: [Fixed],
 ) {
   claim if parse(a, feature_headings) returns first and parse(b, feature_headings) returns second {
-    if filled_rows(a) returns rows_a and filled_rows(b) returns rows_b {
-      header = rows_a[0].1
-      are_alike = identical(header, rows_b[0].1)
-        and identical(
-          rows_for_sale(rows_a[1..], header.size, first.columns),
-          rows_for_sale(rows_b[1..], header.size, second.columns),
-        )
+    if Grid.read(a, feature_headings) returns grid_a
+        and Grid.read(b, feature_headings) returns grid_b {
+      are_alike = identical(grid_a.columns.headings, grid_b.columns.headings)
+        and identical(grid_a.rows_for_sale(), grid_b.rows_for_sale())
 
       if are_alike {
         identical(
@@ -93,23 +94,22 @@ pub proof fn sold_rows_have_no_influence(
 }
 
 // How many of the first `count` rows are for sale.
-spec fn count_for_sale(rows: [Row], count: Int, width: Int, found: Columns) -> Int {
+spec fn Grid.count_for_sale(self, count: Int) -> Int {
   claim result >= 0
 
-  if count <= 0 or count > rows.size { return 0 }
-  count_for_sale(rows, count - 1, width, found) + Int(is_for_sale(rows[count - 1].1, width, found))
+  if count <= 0 or count > @rows.size { return 0 }
+  @count_for_sale(count - 1) + Int(@is_for_sale(@rows[count - 1]))
 }
 
-fn apartment_in(row: [Text], width: Int, found: Columns, flag_columns: Set<Int>) -> Apartment? {
-  parse_row(row, width, found, flag_columns).1 catch _ { none }
+fn RowParser.apartment_in(self, cells: [Text]) -> Apartment? {
+  @parse(cells).1 catch _ { none }
 }
 
 // The rows for sale are read as they would be by themselves.
-spec fn ignores_sold_rows(rows: [Row], width: Int, found: Columns, list: PriceList) -> Bool {
-  unsold = rows_for_sale(rows, width, found)
-  flags = find_flag_columns(unsold, found)
+spec fn Grid.ignores_sold_rows(self, list: PriceList) -> Bool {
+  unsold = @rows_for_sale()
+  parser = RowParser.new(@columns, unsold)
   offered = list.values().filter(each => not each.is_sold)
-  offered.size == unsold.size and every i, cells in unsold {
-    identical(apartment_in(cells, width, found, flags), some(offered[i]))
-  }
+  offered.size == unsold.size
+    and every i, cells in unsold { identical(parser.apartment_in(cells), some(offered[i])) }
 }

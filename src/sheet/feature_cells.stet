@@ -1,8 +1,7 @@
 // Reads which features a row has.
 part of sheet
 
-// The yes-or-no columns. Any other feature column holds kinds, and there N may well be north. Sold
-// rows have no say, or they could rename the features in the tables.
+// The yes-or-no columns. Any other feature column holds kinds, and there N may well be north.
 fn find_flag_columns(for_sale: [List<Text>], found: Columns) -> Set<Int> {
   var flags = Set.of(found.feature_columns.map(column => column.0))
   flags.retain(position => are_flags(Set.of(for_sale.map(row => normalized(row[position])))))
@@ -16,19 +15,19 @@ fn are_flags(words: Set<Text>) -> Bool {
   not has_north and words.all(word => yes_or_no(word) is not none)
 }
 
-fn parse_features(row: [Text], found: Columns, flag_columns: Set<Int>) -> List<Text> {
-  claim if found.has_plain_headings() { have_no_semicolon(result) }
+fn RowParser.features(self, cells: [Text]) -> List<Text> {
+  claim if @columns.has_plain_headings() { have_no_semicolon(result) }
 
-  var features = Set.of(words_in(found.cell(row, :features)))
-  for (position, heading) in found.feature_columns {
+  var features = Set.of(words_in(@columns.cell(cells, :features)))
+  for (position, heading) in @columns.feature_columns {
     // The proof only just passes without this.
-    invariant if found.has_plain_headings() {
+    invariant if @columns.has_plain_headings() {
       every name in features { not name.bytes.has(';') }
     }
 
-    if not flag_columns.has(position) {
-      for word in words_in(row[position]) { features.add("{heading}: {word}") }
-    } else if yes_or_no(normalized(row[position])) == true {
+    if not @flag_columns.has(position) {
+      for word in words_in(cells[position]) { features.add("{heading}: {word}") }
+    } else if yes_or_no(normalized(cells[position])) == true {
       features.add(heading)
     }
   }

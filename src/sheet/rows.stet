@@ -1,14 +1,29 @@
 // Splits the text into rows of cells.
 part of sheet
 
-// A row's line number, and its cells.
-type Row = (Int, List<Text>)
+data Row { line: Int, cells: List<Text> }
 
-// Returns each row that isn't blank, with its line number.
+// What each column holds, and the rows below the headings.
+data Grid { columns: Columns, rows: List<Row> }
+
+fn Grid.read(text: Str, feature_headings: [Text]) -> Grid {
+  claim if succeeds {
+    filled_rows(text) returns all
+      and all.size > 0
+      and identical(result.columns, columns.find(all[0].cells, feature_headings))
+      and identical(result.rows, all[1..])
+  }
+
+  var rows = filled_rows(text) catch e { fail Unreadable { problems: ["{e}"] } }
+  if rows.is_empty() { fail Unreadable { problems: ["it's empty"] } }
+  header = rows.remove(0)
+  Grid { columns: columns.find(header.cells, feature_headings), rows }
+}
+
 fn filled_rows(text: Str) -> List<Row> {
   var reader = csv.reader(text, separator_of(text)), rows = List<Row>()
   while reader.next() {
-    if is_filled(reader.row) { rows.push((reader.line, reader.row)) }
+    if is_filled(reader.row) { rows.push(Row { line: reader.line, cells: reader.row }) }
   }
 
   rows

@@ -1,31 +1,39 @@
 // Names the columns that aren't read, and objects to any that may hold sales.
 part of sheet
 
-// Returns none for a column that's blank from its heading down, as an export's last ones often are.
-fn column_name(rows: [Row], position: Int) -> Text? {
-  cells = rows.map(((_, row)) => row[position])
-  if cells.all(cell => cell.is_blank()) { return none }
-  if cells[0].is_blank() { unheaded(position) } else { cells[0] }
+// A column that's blank from its heading down is left out, as an export's last ones often are.
+fn Grid.unused_columns(self) -> List<Text> {
+  var names = List<Text>()
+  for position in @columns.ignored {
+    heading = @columns.headings[position]
+    if not heading.is_blank() {
+      names.push(heading)
+    } else if @rows.any(row => not row.cells[position].is_blank()) {
+      names.push(unheaded(position))
+    }
+  }
+
+  names
 }
 
 // Names each unused column that may hold the only record of a sale or a contract price.
-fn overlooked_sales(rows: [Row], found: Columns) -> List<Text> {
-  claim result.is_empty()
-    == every position in found.ignored { not may_hide_sales(rows, found, position) }
+fn Grid.overlooked_sales(self) -> List<Text> {
+  claim result.is_empty() == every position in @columns.ignored { not @may_hide_sales(position) }
 
-  has_status = found.by_role.has(:status) or found.by_role.has(:sold)
+  has_contracts = @columns.by_role.has(:contract)
+  has_status = @columns.by_role.has(:status) or @columns.by_role.has(:sold)
   var problems = List<Text>()
-  for done, position in found.ignored {
+  for done, position in @columns.ignored {
     invariant problems.is_empty()
-      == every earlier in found.ignored[..done] { not may_hide_sales(rows, found, earlier) }
+      == every earlier in @columns.ignored[..done] { not @may_hide_sales(earlier) }
 
-    written = rows[0].1[position]
-    if not found.by_role.has(:contract) and suggests_contract_prices(normalized(written)) {
+    written = @columns.headings[position]
+    if not has_contracts and suggests_contract_prices(normalized(written)) {
       problems.push(advice(position, written, "hold contract prices", "contract price"))
     }
 
     if not has_status
-        and rows.any(((_, row)) => row.get(position) is some(cell) and normalized(cell) == "sold") {
+        and @rows.any(row => row.cells.get(position) is some(cell) and normalized(cell) == "sold") {
       problems.push(advice(position, written, "say what's sold", "status"))
     }
   }
