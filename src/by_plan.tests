@@ -88,8 +88,7 @@ test "any list is reproduced exactly and can be reported, and never has more exc
   for unit, apartment in list { expect pricing.quote(unit, apartment) == apartment.price }
   expect pricing.overrides.size <= infer.recast(list).overrides.size
 
-  parsed = sheet.Sheet { ..sheet.parse("unit,floor,plan,price\n1,1,A,5"), list }
-  expect report.write(parsed, pricing).lines()[1].starts_with("Without --by-plan: ")
+  expect report.write(sheet.Sheet { list }, pricing).lines()[1].starts_with("Without --by-plan: ")
 }
 
 test "plans at the furthest floors can have their own bands" {

@@ -69,7 +69,7 @@ fn summary(parsed: Sheet, evidence: Evidence, pricing: Pricing) -> Text {
     lines.push("Most prices are exceptions, so don't rely on this pattern.")
   }
 
-  if not parsed.columns.can_mark_sales() {
+  if not parsed.can_mark_sales {
     lines.push("There's no status column, so every apartment counts as for sale.")
   }
 

@@ -75,8 +75,7 @@ test "control characters don't reach the terminal" {
 }
 
 test "any list can be reported" (list: apartments.PriceList) {
-  parsed = Sheet { ..sheet.parse("unit,floor,plan,price\n1,1,A,5"), list }
-  expect write(parsed, infer.recast(list)).starts_with(list.size.with_commas())
+  expect write(Sheet { list }, infer.recast(list)).starts_with(list.size.with_commas())
 }
 
 test "a column with no heading is named if it holds anything" {
@@ -124,7 +123,7 @@ test "a band has a warning exactly if no price that fits shows where it begins o
 
   list = towers.build(shape, each(0..40)).list
   pricing = infer.recast(list)
-  report = write(Sheet { ..sheet.parse("unit,floor,plan,price\n1,1,A,5"), list }, pricing)
+  report = write(Sheet { list }, pricing)
   lines = report.lines().split_where(line => line == "Floor bands")[1]
   for index, band in pricing.tables.bands.list {
     are_ends_shown = [band.from, band.to].all(floor => {
@@ -173,7 +172,7 @@ test "by plan, each row counts only the apartments that use it" {
   ]
 
   list = towers.list_of(rows + rows + ["2,B,,999"])
-  parsed = Sheet { ..sheet.parse("unit,floor,plan,price,status,Agent\n1,1,A,5,,"), list }
+  parsed = Sheet { list, can_mark_sales: true, unused_columns: ["Agent"] }
   expect write(parsed, infer.recast(list, is_by_plan: true)).trim_end() == """
     19 apartments: 18 priced by the tables, 1 exception, 0 sold at contract prices.
     Without --by-plan: 7 exceptions.
@@ -225,7 +224,7 @@ test "control characters in the name of a plan with its own amounts don't reach 
 
 test "a fixed premium's row says so, and still says if it's inseparable" {
   list = towers.list_of(["1,A,,500", "1,A,corner;sea,530", "1,A,deck,510", "1,A,park,520"])
-  parsed = Sheet { ..sheet.parse("unit,floor,plan,price\n1,1,A,5"), list }
+  parsed = Sheet { list }
   report = write(parsed, infer.recast(list, fixed: [towers.fix("sea", 30), towers.fix("park", 20)]))
   expect report.cut_text("Feature premiums\n").1 == """
       Feature       Premium     Fit
@@ -259,7 +258,7 @@ test "the exceptions without --premium are given exactly if there would be fewer
   without = infer.recast(tower.list, is_by_plan)
   count = exceptions.find(tower.list, without).size
 
-  parsed = Sheet { ..sheet.parse("unit,floor,plan,price\n1,1,A,5"), list: tower.list }
+  parsed = Sheet { list: tower.list }
   report = write(parsed, with_premium)
   if count < exceptions.find(tower.list, with_premium).size {
     expect report.lines()[1 + Int(is_by_plan)]

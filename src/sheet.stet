@@ -8,11 +8,13 @@ import ./apartments { Apartment, PriceList, have_no_semicolon }
 import ./columns { Columns, Unreadable, normalized }
 import ./money
 
+// The price list, and what the report has to say about how it was read.
 pub data Sheet {
   list: PriceList,
-  columns: Columns,
-  unused_columns: List<Text>,
-  missing_contracts: List<Text>,  // The sold units that are blank in a column of contract prices.
+  can_mark_sales: Bool = false,
+  unused_columns: List<Text> = [],
+  // The sold units that are blank in a column of contract prices.
+  missing_contracts: List<Text> = [],
 }
 
 type BadRow { problem: Text }
@@ -24,7 +26,6 @@ pub fn parse(text: Str, feature_headings: [Text] = []) -> Sheet {
 
   claim if succeeds {
     Grid.read(text, feature_headings) returns grid
-      and identical(result.columns, grid.columns)
       and identical(result.list, grid.parse_rows())
       and grid.ignores_sold_rows(result.list)
   }
@@ -38,7 +39,12 @@ pub fn parse(text: Str, feature_headings: [Text] = []) -> Sheet {
   list = grid.parse_rows() catch e { fail Unreadable { problems: problems + e.problems } }
   if not problems.is_empty() { fail Unreadable { problems } }
   missing_contracts = grid.units_missing_contracts(list)
-  Sheet { list, columns: grid.columns, unused_columns: grid.unused_columns(), missing_contracts }
+  Sheet {
+    list,
+    can_mark_sales: grid.columns.can_mark_sales(),
+    unused_columns: grid.unused_columns(),
+    missing_contracts,
+  }
 }
 
 fn Grid.parse_rows(self) -> PriceList {

@@ -15,7 +15,7 @@ test "reads a spreadsheet's export" {
     Apartment { floor: 0, plan: "Studio", features: ["corner", "sea view"], price: 650_000 },
     Apartment { floor: -1, plan: "2B", price: 700_000.50 },
   ]
-  expect sheet.unused_columns == ["Notes"] and not sheet.columns.can_mark_sales()
+  expect sheet.unused_columns == ["Notes"] and not sheet.can_mark_sales
 }
 
 test "the headings decide the separator, whatever a sold row holds" {
