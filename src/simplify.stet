@@ -11,36 +11,51 @@ import ./modular { Residue }
 import ./tables { Tables }
 import ./typos
 
-// An equation that we'd like to hold, and what it costs if its left side is too high or too low.
-data Goal { equation: Equation, if_over: Int, if_under: Int, is_sharing: Bool = false }
+// What a goal asks for, and what it costs if its left side is too high or too low.
+table Kind           | if_over: Int | if_under: Int {
+  // The tables give an apartment its price.
+  price              | 30           | 30
+  // This is less than anything else, so a stray digit doesn't earn a band or a premium.
+  out_of_scale_price | 8            | 8
+  // A floor that stands out from those on both sides makes a rise and a drop, for 55. So one odd
+  // price there is an exception, but two that agree make a band.
+  same_band          | 20           | 35
+  // A discount is over twice a premium, so the cheapest of several aspects costs nothing.
+  no_premium         | 10           | 22
+  // A plan has the shared premium, or the shared bands. One odd price stays an exception, but two
+  // that agree can earn their plan its own.
+  sharing            | 35           | 35
+}
+
+fn Kind.cost(self, actual: Int, wanted: Int) -> Int {
+  if actual == wanted { 0 } else if actual < wanted { @if_under } else { @if_over }
+}
+
+fn Kind.least(self) -> Int { min(@if_over, @if_under) }
+
+fn Kind.is_price(self) -> Bool { self is :price | :out_of_scale_price }
+
+// An equation that we'd like to hold.
+data Goal { equation: Equation, kind: Kind }
+
+fn Goal.cost(self, shortfall: Residue) -> Int {
+  @kind.cost(actual: 0, wanted: modular.to_int(shortfall))
+}
+
+fn Goal.is_met(self, values: Vector) -> Bool { @equation.shortfall(values) == 0 }
 
 // A cost, and then for each amount that a plan could share, whether it has its own. Those are in
 // order of precedence, so the lowest score also settles which plan keeps a shared amount.
 pub type Score = (Int, List<Bool>)
-
-// A floor that stands out from those on both sides starts two bands, one of which is a drop, for
-// 55. So one odd price there is an exception, for 30, but two that agree make a band.
-const exception_cost = 30
-const rise_cost = 20
-const drop_cost = 35
-const premium_cost = 10
-
-// This is over twice a premium, so the cheapest of several aspects is the one that costs nothing.
-const discount_cost = 22
-
-// One odd price stays an exception, but two that agree can earn their plan its own amount.
-const own_cost = 35
-
-// This is less than anything else, so a price with a stray digit doesn't earn a band or a premium.
-const out_of_scale_cost = 8
 
 // The search ends after this many rounds in a row that find nothing better.
 const patience = 6
 const distances_tried = 8
 
 pub type Search {
-  goals: List<Goal>,  // The prices' goals come first.
+  goals: List<Goal>,
   prices: Size,
+  plans: Size,
   premiums: Size,  // how many shared premiums there are to find
   // for each unknown, the goals that it's in, and its sign there
   terms: List<Sparse>,
@@ -54,31 +69,23 @@ pub fn Search.new(model: Model) -> Search {
   for index, equation in model.price_equations() {
     apartment = model.apartments[index]
     is_wild = typos.is_out_of_scale(apartment.price.units, typical[apartment.plan])
-    cost = if is_wild { out_of_scale_cost } else { exception_cost }
-    goals.push(Goal { equation, if_over: cost, if_under: cost })
+    goals.push(Goal { equation, kind: if is_wild { :out_of_scale_price } else { :price } })
   }
 
-  for equation in model.same_band_equations() {
-    goals.push(Goal { equation, if_over: rise_cost, if_under: drop_cost })
-  }
+  for equation in model.same_band_equations() { goals.push(Goal { equation, kind: :same_band }) }
+  for equation in model.no_premium_equations() { goals.push(Goal { equation, kind: :no_premium }) }
+  for equation in model.shared_premium_equations() { goals.push(Goal { equation, kind: :sharing }) }
 
-  for equation in model.no_premium_equations() {
-    goals.push(Goal { equation, if_over: premium_cost, if_under: discount_cost })
-  }
-
-  for equation in model.shared_premium_equations() {
-    goals.push(Goal { equation, if_over: own_cost, if_under: own_cost, is_sharing: true })
-  }
-
-  has_own_bands = model.plans_by_precedence().map(alike => model.has_own_bands(alike[0].plan))
+  plans = model.plans_by_precedence()
   terms = terms_of(goals, model.unknowns())
   Search {
     goals,
     prices: model.apartments.size,
+    plans: plans.size,
     premiums: model.fixed.count(amount => amount is none),
     terms,
     largest_amount: model.largest_amount(),
-    has_own_bands,
+    has_own_bands: plans.map(alike => model.has_own_bands(alike[0].plan)),
   }
 }
 
@@ -112,21 +119,19 @@ fn middle_prices(apartments: [Apartment]) -> (Int, Int) {
   (prices[(prices.size - 1) / 2], prices[prices.size / 2])
 }
 
-fn Goal.cost(self, shortfall: Residue) -> Int {
-  if shortfall == 0 { 0 } else if modular.to_int(shortfall) > 0 { @if_under } else { @if_over }
-}
-
-fn Goal.least(self) -> Int { min(@if_over, @if_under) }
-
 pub fn Search.cost(self, values: Vector) -> Int {
   @goals.sum(goal => goal.cost(goal.equation.shortfall(values)))
-    + own_cost * @has_own_bands.count(has => has)
+    + Kind.sharing.least() * @has_own_bands.count(has => has)
 }
 
 // Roughly the part of the cost that depends on one plan's amounts, given that plan's apartments.
+// It counts a price that's out of scale like any other. It only compares two drafts of one plan's
+// amounts, and both nearly always miss such a price, so its count cancels out. The drafts that it
+// leads to are then judged by their full score.
 pub fn plan_cost(tables: Tables, alike: [Apartment]) -> Int {
   plan = alike[0].plan
-  exception_cost * tables.misses(alike)
+  own_cost = Kind.sharing.least()
+  Kind.price.least() * tables.misses(alike)
     + own_cost * tables.extras.count(extra => extra.own.has(plan))
     + steps_cost(tables.bands)
     + (tables.own_bands.get(plan).map(bands => own_cost + steps_cost(bands)) else 0)
@@ -135,16 +140,16 @@ pub fn plan_cost(tables: Tables, alike: [Apartment]) -> Int {
 fn steps_cost(bands: Bands) -> Int {
   var cost = 0
   for upper in 1..bands.list.size {
-    is_rise = bands.list[upper].premium > bands.list[upper - 1].premium
-    cost += if is_rise { rise_cost } else { drop_cost }
+    below = bands.list[upper - 1].premium.units
+    cost += Kind.same_band.cost(actual: bands.list[upper].premium.units, wanted: below)
   }
 
   cost
 }
 
 pub fn Search.score(self, values: Vector) -> Score {
-  sharing = @goals.filter(goal => goal.is_sharing)
-  (@cost(values), @has_own_bands + sharing.map(goal => goal.equation.shortfall(values) != 0))
+  sharing = @goals.filter(goal => goal.kind == :sharing)
+  (@cost(values), @has_own_bands + sharing.map(goal => not goal.is_met(values)))
 }
 
 pub fn Search.improve(self, edit values: Vector, edit rng: random.Rng) {
@@ -168,7 +173,7 @@ pub fn Search.improve(self, edit values: Vector, edit rng: random.Rng) {
 fn Search.may_gain(self, shortfalls: Vector, slopes: Sparse) -> Bool {
   0 <= slopes.sum(((index, _)) => {
     shortfall = shortfalls[index]
-    if shortfall == 0 { -@goals[index].least() } else { @goals[index].cost(shortfall) }
+    if shortfall == 0 { -@goals[index].kind.least() } else { @goals[index].cost(shortfall) }
   })
 }
 
@@ -181,7 +186,10 @@ fn Search.directions(self, shortfalls: Vector, edit rng: random.Rng) -> List<Dir
   // With sharing and the cheap goals first, whole bands move, and for all the plans at once.
   // Otherwise it's mostly single floors, and one plan's premiums.
   if rng.chance(0.5) {
-    met.sort_by_int(index => if @goals[index].is_sharing { 0 } else { @goals[index].if_over })
+    met.sort_by_int(index => {
+      kind = @goals[index].kind
+      if kind == :sharing { 0 } else { kind.if_over }
+    })
   }
 
   var solver = Solver.new(@terms.size)
@@ -202,8 +210,8 @@ fn Search.best_distance(
   affected.sort_by_int(((index, _, _)) => index)
   var savings = Map<Residue, Int>(), at_stake = 0
   for (index, shortfall, slope) in affected {
-    savings.get_or_insert(modular.divide(shortfall, slope), 0) += @goals[index].least()
-    at_stake += @goals[index].least()
+    savings.get_or_insert(modular.divide(shortfall, slope), 0) += @goals[index].kind.least()
+    at_stake += @goals[index].kind.least()
   }
 
   var best: Residue? = none, best_score = @score_at(affected, 0)
@@ -229,7 +237,7 @@ fn Search.score_at(self, affected: [(Int, Residue, Residue)], distance: Residue)
   for (index, shortfall, slope) in affected {
     left = modular.subtract(shortfall, modular.multiply(slope, distance))
     cost += @goals[index].cost(left)
-    if @goals[index].is_sharing { has_own.push(left != 0) }
+    if @goals[index].kind == :sharing { has_own.push(left != 0) }
   }
 
   (cost, has_own)

@@ -22,13 +22,11 @@ const band_weights: List<F64> = [0.2, 1.0, 0.04]
 // Hardly any feature is free, and hardly any price that's out of scale fits.
 const unlikely_weight = 0.001
 
-fn Goal.weight(self, band_weight: F64) -> F64 {
-  if @least() >= exception_cost {
-    1.0
-  } else if @least() >= rise_cost {
-    band_weight
-  } else {
-    unlikely_weight
+fn Kind.weight(self, band_weight: F64) -> F64 {
+  match self {
+    :price | :sharing => 1.0
+    :same_band => band_weight
+    :no_premium | :out_of_scale_price => unlikely_weight
   }
 }
 
@@ -37,12 +35,11 @@ pub fn Search.wander(self, take values: Vector) -> Vector {
   if @prices > most_prices or @is_well_supported(values) { return values }
   var rng = random.new(0)
   equations = @goals.map(goal => goal.equation)
-  met_first = List
-    .filled_by(@goals.size, index => index)
-    .sorted_by(index => equations[index].shortfall(values) != 0)
+  met_first =
+    List.filled_by(@goals.size, index => index).sorted_by(index => not @goals[index].is_met(values))
   var tableau = Tableau.new(equations, met_first, @terms.size), lowest = @cost(values)
   for band_weight in band_weights {
-    weights = @goals.map(goal => goal.weight(band_weight))
+    weights = @goals.map(goal => goal.kind.weight(band_weight))
     for _ in 0..@steps_for(tableau) / band_weights.size {
       if @cheaper_neighbor(tableau, lowest) is some(better) {
         values = better
@@ -59,9 +56,9 @@ pub fn Search.wander(self, take values: Vector) -> Vector {
 }
 
 fn Search.is_well_supported(self, values: Vector) -> Bool {
-  fitting = @goals[..@prices].count(goal => goal.equation.shortfall(values) == 0)
-  bands_and_premiums = @goals[@prices..].count(goal => goal.equation.shortfall(values) != 0)
-  fitting >= ample_prices_per_amount * (@has_own_bands.size + bands_and_premiums)
+  fitting = @goals.count(goal => goal.kind.is_price() and goal.is_met(values))
+  bands_and_premiums = @goals.count(goal => not goal.kind.is_price() and not goal.is_met(values))
+  fitting >= ample_prices_per_amount * (@plans + bands_and_premiums)
 }
 
 // Each premium roughly doubles the steps that it takes, so a list with few is soon done.
@@ -82,7 +79,7 @@ fn swap_at_random(edit tableau: Tableau, weights: [F64], edit rng: random.Rng) {
 
 // Looks for values that cost less than `to_beat`, and give up just one of the goals that are held.
 fn Search.cheaper_neighbor(self, tableau: Tableau, to_beat: Int) -> Vector? {
-  costs = tableau.loose.map(index => @goals[index].least())
+  costs = tableau.loose.map(index => @goals[index].kind.least())
   per_shortfall = modular.inverses(tableau.shortfalls)
   var unmet = 0, savings = Map<Residue, Int>()
   for at, shortfall in tableau.shortfalls {
@@ -91,7 +88,7 @@ fn Search.cheaper_neighbor(self, tableau: Tableau, to_beat: Int) -> Vector? {
 
   for held_at, slopes in tableau.slopes {
     // Goals are met at the same distance if they have the same ratio of slope to shortfall.
-    var at_stake = unmet + @goals[tableau.held[held_at]].least(), best = (0, 0)
+    var at_stake = unmet + @goals[tableau.held[held_at]].kind.least(), best = (0, 0)
     savings.clear()
     for at, slope in slopes {
       if slope == 0 { continue }
