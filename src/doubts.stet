@@ -2,93 +2,70 @@
 // blindly.
 import unicode
 import ./apartments { Apartment, PriceList }
-import ./linear { Direction, Equation, Solver }
+import ./breakdown { Breakdown, Component, inferred_rows }
+import ./linear
 import ./money { Money }
-import ./splits { Evidence }
-import ./tables { BandSet, PremiumRow, Tables }
+import ./splits
+import ./tables { PremiumRow, Tables }
 import ./typos
 
 // Returns a sentence for each doubt. `fitting` has the apartments that the tables price exactly.
 pub fn find(tables: Tables, fitting: PriceList) -> List<Text> {
-  rows = fitting.values()
-  unsettled_amounts(tables, fitting) + odd_amounts(tables, rows) + misspellings(tables, rows)
+  prices = Breakdown.new(tables, fitting)
+  inseparable_amounts(prices)
+    + possible_bands(tables, prices)
+    + unconfirmed_prices(prices)
+    + odd_amounts(tables, prices.apartments)
+    + misspellings(tables, prices.apartments)
 }
 
-// A fixed premium is known, so the list doesn't have to establish it.
-fn inferred_rows(tables: Tables) -> List<PremiumRow> {
-  tables.premium_rows().filter(row => not row.extra.is_fixed)
+// Amounts that can move together without changing any price could have been split another way.
+fn inseparable_amounts(prices: Breakdown) -> List<Text> {
+  prices.free.map(direction => {
+    moving = direction.map(((unknown, _)) => prices.components[unknown])
+    if moving is [only] {
+      "No price that fits the pattern shows the amount for {only.name()}."
+    } else {
+      cannot_separate(names_of(moving))
+    }
+  })
 }
 
-fn unsettled_amounts(tables: Tables, fitting: PriceList) -> List<Text> {
-  amounts = Amounts {
-    premiums: inferred_rows(tables),
-    sets: tables.band_sets(),
-    plans: tables.bases.keys(),
-  }
-
-  names = amounts.names()
-  units = fitting.keys()
-  equations = fitting.values().map(apartment => amounts.equation_for(apartment))
-  var solver = Solver.new(names.size), accepted = List<Int>(), doubts = List<Text>()
-  for index, equation in equations {
-    if solver.accept(equation) { accepted.push(index) }
-  }
-
-  // Amounts that can move together without changing any price could have been split another way.
-  for direction in solver.free() {
-    moving = direction.map(((unknown, _)) => names[unknown])
-    doubts.push(
-      if moving is [only] {
-        "No price that fits the pattern shows the amount for {only}."
-      } else {
-        "The list can't separate the amounts for {moving.join(", ")}. Another split would fit too."
-      }
-    )
-  }
-
-  var releases = Map<Int, Direction>()
-  for at, direction in solver.releases() { releases[accepted[at]] = direction }
-  evidence = Evidence { apartments: fitting.values(), equations, unknowns: names.size, releases }
-  doubts.append(possible_bands(amounts, tables, evidence))
-
-  // If one price can change and the tables follow it without missing any other, nothing checks it.
-  var unchecked = List<Text>()
-  for index, direction in releases {
-    rates = linear.dense(direction, names.size)
-    if equations.count(equation => equation.total(rates) != 0) == 1 { unchecked.push(units[index]) }
-  }
-
-  if not unchecked.is_empty() {
-    doubts.push(
-      "An amount rests on one price alone, so a typing error would go unseen in: {unchecked.join(", ")}."
-    )
-  }
-
-  doubts
-}
-
-fn possible_bands(amounts: Amounts, tables: Tables, evidence: Evidence) -> List<Text> {
-  names = amounts.names()
-  first_plan = names.size - amounts.plans.size
+fn possible_bands(tables: Tables, prices: Breakdown) -> List<Text> {
   var doubts = List<Text>()
-  for set in amounts.sets {
-    for split in evidence.splits(set) {
+  for set in tables.band_sets() {
+    for split in splits.find(prices, set) {
       // A premium that's in doubt by itself has its own sentence.
-      premiums = split.moving.filter_map(unknown => amounts.premiums.get(unknown))
-      is_said = split.moving.all(unknown => unknown < first_plan)
-        and premiums is [only]
-        and may_be_floor_premium(only, tables, evidence.apartments)
+      is_said = split.moving.filter(each => each is not :band(_, _)) is [:premium(only)]
+        and may_be_floor_premium(only, tables, prices.apartments)
       if is_said { continue }
 
-      moving = split.moving.map(unknown => names[unknown]).join(", ")
       start = set.users.label("floor {split.floor}")
-      doubts.push(
-        "The list can't separate the amounts for {moving} from a new band at {start}. Another split would fit too."
-      )
+      doubts.push(cannot_separate("{names_of(split.moving)} from a new band at {start}"))
     }
   }
 
   doubts
+}
+
+fn cannot_separate(amounts: Str) -> Text {
+  "The list can't separate the amounts for {amounts}. Another split would fit too."
+}
+
+fn names_of(components: [Component]) -> Text { components.map(each => each.name()).join(", ") }
+
+// If one price can change and the tables follow it without missing any other, nothing checks it.
+fn unconfirmed_prices(prices: Breakdown) -> List<Text> {
+  var units = List<Text>()
+  for index, direction in prices.releases {
+    rates = linear.dense(direction, prices.components.size)
+    if prices.equations.count(equation => equation.total(rates) != 0) == 1 {
+      units.push(prices.units[index])
+    }
+  }
+
+  if units.is_empty() { return [] }
+  ["An amount rests on one price alone, so a typing error would go unseen in: {units.join(", ")}."]
 }
 
 fn odd_amounts(tables: Tables, fitting: [Apartment]) -> List<Text> {
@@ -106,34 +83,6 @@ fn odd_amounts(tables: Tables, fitting: [Apartment]) -> List<Text> {
   }
 
   doubts
-}
-
-// Features go first, which makes the solver blame each tangle on a feature where it can. The lowest
-// band of each set is left out, since it's always 0.
-data Amounts { premiums: List<PremiumRow>, sets: List<BandSet>, plans: List<Text> }
-
-fn Amounts.names(self) -> List<Text> {
-  var names = @premiums.map(row => row.name())
-  for set in @sets {
-    for index, band in set.bands.list {
-      if index > 0 { names.push(set.users.label("floor band {band.name()}")) }
-    }
-  }
-
-  names + @plans.map(plan => "plan {plan}")
-}
-
-fn Amounts.equation_for(self, apartment: Apartment) -> Equation {
-  var used = @premiums.map(row => row.applies_to(apartment))
-  for set in @sets {
-    is_user = set.users.has(apartment.plan)
-    for index, band in set.bands.list {
-      if index > 0 { used.push(is_user and band.covers(apartment.floor)) }
-    }
-  }
-
-  used.append(@plans.map(plan => plan == apartment.plan))
-  Equation { plus: List.filled_by(used.size, unknown => unknown).filter(unknown => used[unknown]) }
 }
 
 fn may_be_floor_premium(row: PremiumRow, tables: Tables, fitting: [Apartment]) -> Bool {

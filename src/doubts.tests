@@ -2,6 +2,7 @@ import ./bands { Bands }
 import ./exceptions
 import ./fixed_premiums { Fixed }
 import ./infer
+import ./linear { Equation, Solver }
 import ./modular
 import ./towers { Shape, fix, list_of, times }
 
