@@ -202,6 +202,12 @@ With `--by-plan` it can miss with no odd price, if each plan has its own bands a
 on a floor. For three such plans on 20 floors, it missed none of 100 lists with 12 features, 11 with
 16 features, and 58 with 20.
 
+The simplest tables aren't always the true ones, either.
+- A steady rise on every floor can come out as bands of two floors, with false premiums or
+  exceptions, and the report may not warn.
+- In a plan of two apartments, one of which is mistyped, the right price can be called the typing
+  error, while the mistyped one is only listed as resting on one price.
+
 ## What's proved
 These hold for every list that's accepted, in each run that finishes, with `--by-plan` and
 `--premium` or without. None of them says that the pattern is the right one: tables with wrong
