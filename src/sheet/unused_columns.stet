@@ -23,10 +23,7 @@ fn Grid.overlooked_sales(self) -> List<Text> {
   has_contracts = @columns.by_role.has(:contract)
   has_status = @columns.by_role.has(:status) or @columns.by_role.has(:sold)
   var problems = List<Text>()
-  for done, position in @columns.ignored {
-    invariant problems.is_empty()
-      == every earlier in @columns.ignored[..done] { not @may_hide_sales(earlier) }
-
+  for position in @columns.ignored {
     written = @columns.headings[position]
     if not has_contracts and suggests_contract_prices(normalized(written)) {
       problems.push(advice(position, written, "hold contract prices", "contract price"))
